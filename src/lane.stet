@@ -1,0 +1,116 @@
+// A lane says which drawing is up on one layer in every frame.
+//
+// It stores only its holds. The frames between them are its blanks, so a blank can appear, grow or
+// vanish without being an item of its own.
+
+// A frame's number or a count of frames. As on a paper sheet, the first frame is 1.
+pub type Frames = Size where it >= 1
+
+// A drawing is known by its name, on whichever layer it appears.
+pub type Name = Text where not it.is_empty(), "can't be empty"
+
+pub data Hold { start: Frames, frames: Frames, drawing: Name }
+
+// The frame after the hold's last.
+pub fn Hold.end(self) -> Int { @start + @frames }
+
+pub type Lane { pub readonly length: Frames, pub readonly holds: List<Hold> }
+  // No hold runs past the end of the lane, and no frame has two.
+  claim every hold in @holds { hold.end() <= @length + 1 }
+  claim every i in 1..@holds.size { @holds[i - 1].end() <= @holds[i].start }
+
+pub fn Lane.new(length: Frames) -> Lane { Lane { length, holds: [] } }
+
+proof fn holds_are_in_order(lane: Lane, i: Int, j: Int) {
+  require 0 <= i < j < lane.holds.size
+  claim lane.holds[i].end() <= lane.holds[j].start
+
+  if j > i + 1 { holds_are_in_order(lane, i, j - 1) }
+}
+
+// Returns how many holds are over before this frame, which is also the index of the first that
+// isn't.
+fn Lane.count_ended(self, frame: Int) -> Size {
+  claim result <= @holds.size
+  claim every i in 0..@holds.size { (i < result) == (@holds[i].end() <= frame) }
+
+  prove every i in 0..@holds.size {
+    every j in i + 1..@holds.size { @holds[i].end() <= @holds[j].start }
+  } by {
+    holds_are_in_order(self, i, j)
+  }
+
+  @holds.partition_point(hold => hold.end() <= frame)
+}
+
+// Returns the index of the hold that covers this frame, or none for a blank.
+pub fn Lane.find_hold(self, frame: Int) -> Size? {
+  claim if result is some(i) {
+    i < @holds.size and @holds[i].start <= frame < @holds[i].end()
+  }
+
+  claim every i in 0..@holds.size {
+    if @holds[i].start <= frame < @holds[i].end() { result == some(i) }
+  }
+
+  prove every i in 0..@holds.size {
+    every j in i + 1..@holds.size { @holds[i].end() <= @holds[j].start }
+  } by {
+    holds_are_in_order(self, i, j)
+  }
+
+  index = @count_ended(frame)
+  if index < @holds.size and @holds[index].start <= frame { index } else { none }
+}
+
+pub fn Lane.drawing_at(self, frame: Int) -> Str? { @holds[try @find_hold(frame)].drawing }
+
+// The frames from `start` up to, but not including, `end`.
+pub data Span { start: Int, end: Int }
+
+pub fn Span.frames(self) -> Int { @end - @start }
+
+// Returns the frames of the hold or the blank that this frame is part of.
+pub fn Lane.span_at(self, frame: Int) -> Span {
+  index = @count_ended(frame)
+  if index < @holds.size and @holds[index].start <= frame {
+    return Span { start: @holds[index].start, end: @holds[index].end() }
+  }
+
+  Span { start: if index == 0 { 1 } else { @holds[index - 1].end() }, end: @start_of(index) }
+}
+
+// Returns the frame on which a hold starts. Past the last hold, that's the end of the lane.
+fn Lane.start_of(self, index: Size) -> Int {
+  if index < @holds.size { @holds[index].start } else { @length + 1 }
+}
+
+// Blanks a hold from this frame on. On its first frame, that removes it.
+pub fn Lane.clear(edit self, frame: Frames) {
+  claim @length == old @length
+  claim every hold in @holds { not (hold.start <= frame < hold.end()) }
+
+  index = @find_hold(frame) else return
+  if @holds[index].start == frame {
+    _ = @holds.remove(index)
+  } else {
+    @holds[index].frames = frame - @holds[index].start
+  }
+}
+
+// Puts a drawing up from this frame to the end of the hold or the blank that was there.
+pub fn Lane.expose(edit self, frame: Frames, drawing: Name) {
+  require frame <= @length
+  claim @length == old @length
+
+  hold = Hold { start: frame, frames: @span_at(frame).end - frame, drawing }
+  index = @count_ended(frame)
+  if @start_of(index) > frame {
+    @holds.insert(index, hold)
+  } else if @holds[index].start == frame {
+    @holds[index] = hold
+  } else {
+    @holds[index].frames = frame - @holds[index].start
+    @holds.insert(index + 1, hold)
+  }
+}

@@ -1,0 +1,13 @@
+// The marks that an animator writes in a lane's column.
+import ./lane { Lane }
+
+// A drawing's name starts its hold, and a line continues it. A cross starts a blank.
+//
+// The top row of a scrolled screen repeats the name, since the start of its hold is out of sight.
+pub fn cell_text(lane: Lane, frame: Int, is_top_row: Bool) -> Text {
+  is_start = lane.span_at(frame).start == frame
+  match lane.drawing_at(frame) {
+    some(name) => if is_start { name } else if is_top_row { "({name})" } else { "│" }
+    none => if is_start { "×" } else { "·" }
+  }
+}
