@@ -1,5 +1,6 @@
 // The state of the editor, and what each command does to it. It knows nothing about the screen.
-import ./lane { Frames, Lane }
+import ./lane { Frames, Lane, Move, Nudge }
+import ./wording
 
 pub const frames_per_second = 24
 
@@ -11,21 +12,71 @@ pub type Command =
   | next_hold
   | new_drawing
   | clear
+  | toggle_pin
+  | shift(Nudge)
+  | resize(Nudge)
+  | fill
+  | mark
+  | cancel
 
-pub type App { pub readonly lane: Lane, pub readonly frame: Frames = 1 }
+pub type App {
+  pub readonly lane: Lane,
+  pub readonly frame: Frames = 1,
+  // The frames from here to the cursor are selected.
+  pub readonly mark: Frames? = none,
+  // Why the last command was refused.
+  pub readonly refusal: Text? = none,
+}
 
 pub fn App.new(take lane: Lane) -> App { App { lane } }
 
+// Returns the first and the last selected frame. With no mark, both are the cursor's.
+pub fn App.selection(self) -> (Frames, Frames) {
+  mark = @mark else @frame
+  (min(mark, @frame), max(mark, @frame))
+}
+
 pub fn App.run(edit self, command: Command) {
+  @refusal = none
+  @try_command(command) catch refusal { @refusal = wording.refusal(refusal) }
+}
+
+fn App.try_command(edit self, command: Command) {
   match command {
     :step(frames) => @go_to(@frame + frames)
     :first_frame => @go_to(1)
     :last_frame => @go_to(@lane.length)
     :previous_hold => @go_to(@lane.span_at(max(@frame - 1, 1)).start)
     :next_hold => @go_to(@lane.span_at(@frame).end)
-    :new_drawing => @lane.expose(@frame, @unused_name())
-    :clear => @lane.clear(@frame)
+    :new_drawing => @apply(:expose(@frame, @unused_name()))
+    :clear => @apply(:clear(@frame))
+    :toggle_pin => @apply(:toggle_pin(@frame))
+    :shift(by) => @shift(by)
+    :resize(by) => @resize(by)
+    :fill => @apply(:fill(@frame))
+    :mark => @mark = if @mark is none { @frame } else { none }
+    :cancel => @mark = none
   }
+}
+
+fn App.apply(edit self, move: Move) { @lane.apply(move) }
+
+// The selection moves with its holds, so that pressing the key again moves the same ones.
+fn App.shift(edit self, by: Nudge) {
+  (from, to) = @selection()
+  (first, last) = @lane.find_holds(from, to) else fail lane.Refusal.no_hold
+  @apply(:shift(from, to, by))
+
+  (low, high) = (@lane.holds[first].start, @lane.holds[last].end() - 1)
+  @frame = (@frame + by).clamp(low, high)
+  if @mark is some(mark) { @mark = (mark + by).clamp(low, high) }
+}
+
+// The cursor stays on a hold that's shortened from under it.
+fn App.resize(edit self, by: Nudge) {
+  end = @lane.span_at(@frame).end + by
+  @apply(:resize(@frame, by))
+  @frame = min(@frame, end - 1)
 }
 
 // The cursor stops at the ends of the shot.

@@ -3,17 +3,27 @@ import extra/tui { Key, Mods }
 import ./app { Command, frames_per_second }
 
 pub table command_for(key: Key, mods: Mods) -> Command? {
-  :up or :char('k')     | :plain => :step(-1)
-  :down or :char('j')   | :plain => :step(1)
-  :page_up              | :plain => :step(-frames_per_second)
-  :page_down            | :plain => :step(frames_per_second)
-  :home or :char('g')   | :plain => :first_frame
-  :end or :char('G')    | :plain => :last_frame
-  :char('[')            | :plain => :previous_hold
-  :char(']')            | :plain => :next_hold
-  :char('n')            | :plain => :new_drawing
-  :delete or :char('x') | :plain => :clear
-  _                     | _      => none
+  :up or :char('k')        | :plain => :step(-1)
+  :down or :char('j')      | :plain => :step(1)
+  :page_up                 | :plain => :step(-frames_per_second)
+  :page_down               | :plain => :step(frames_per_second)
+  :home or :char('g')      | :plain => :first_frame
+  :end or :char('G')       | :plain => :last_frame
+  :char('[')               | :plain => :previous_hold
+  :char(']')               | :plain => :next_hold
+  :char('n')               | :plain => :new_drawing
+  :delete or :char('x')    | :plain => :clear
+  :char('p')               | :plain => :toggle_pin
+  :char('K')               | :plain => :shift(-1)
+  :char('J')               | :plain => :shift(1)
+  :up                      | :shift => :shift(-1)
+  :down                    | :shift => :shift(1)
+  :char('-')               | :plain => :resize(-1)
+  :char('+') or :char('=') | :plain => :resize(1)
+  :char('f')               | :plain => :fill
+  :char('v')               | :plain => :mark
+  :escape                  | :plain => :cancel
+  _                        | _      => none
 }
 
-pub const hints = "n new drawing  x clear  q quit"
+pub const hints = "n new  J/K shift  +/- hold  p pin  v mark  q quit"

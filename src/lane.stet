@@ -2,6 +2,7 @@
 //
 // It stores only its holds. The frames between them are its blanks, so a blank can appear, grow or
 // vanish without being an item of its own.
+part lane_timing
 
 // A frame's number or a count of frames. As on a paper sheet, the first frame is 1.
 pub type Frames = Size where it >= 1
@@ -9,7 +10,7 @@ pub type Frames = Size where it >= 1
 // A drawing is known by its name, on whichever layer it appears.
 pub type Name = Text where not it.is_empty(), "can't be empty"
 
-pub data Hold { start: Frames, frames: Frames, drawing: Name }
+pub data Hold { start: Frames, frames: Frames, drawing: Name, is_pinned: Bool = false }
 
 // The frame after the hold's last.
 pub fn Hold.end(self) -> Int { @start + @frames }
@@ -18,6 +19,28 @@ pub type Lane { pub readonly length: Frames, pub readonly holds: List<Hold> }
   // No hold runs past the end of the lane, and no frame has two.
   claim every hold in @holds { hold.end() <= @length + 1 }
   claim every i in 1..@holds.size { @holds[i - 1].end() <= @holds[i].start }
+
+  // A pinned pose stays on its frame until it's unpinned.
+  claim every method except [toggle_pin, apply] { keeps_pins(old self, self) }
+
+  // A move that's refused changes nothing.
+  claim every method {
+    if fails { self == old self }
+  }
+  claim every method { @length == old @length }
+
+pub spec fn keeps_pins(was: Lane, now: Lane) -> Bool {
+  every hold in was.holds {
+    if hold.is_pinned {
+      any kept in now.holds {
+        kept.is_pinned and kept.start == hold.start and kept.drawing == hold.drawing
+      }
+    }
+  }
+}
+
+// Why a move wasn't made. A case that has a hold names the one that's in the way.
+pub type Refusal = pinned(Hold) | squeezed(Hold) | outside_shot | no_hold
 
 pub fn Lane.new(length: Frames) -> Lane { Lane { length, holds: [] } }
 
@@ -63,6 +86,15 @@ pub fn Lane.find_hold(self, frame: Int) -> Size? {
   if index < @holds.size and @holds[index].start <= frame { index } else { none }
 }
 
+// Returns the indexes of the first and the last hold that have a frame from `from` to `to`.
+pub fn Lane.find_holds(self, from: Frames, to: Frames) -> (Size, Size)? {
+  claim if result is some((first, last)) { first <= last < @holds.size }
+
+  first = @count_ended(from)
+  last = @find_hold(to) else @count_ended(to) - 1
+  if first <= last { (first, last) } else { none }
+}
+
 pub fn Lane.drawing_at(self, frame: Int) -> Str? { @holds[try @find_hold(frame)].drawing }
 
 // The frames from `start` up to, but not including, `end`.
@@ -87,11 +119,13 @@ fn Lane.start_of(self, index: Size) -> Int {
 
 // Blanks a hold from this frame on. On its first frame, that removes it.
 pub fn Lane.clear(edit self, frame: Frames) {
-  claim @length == old @length
-  claim every hold in @holds { not (hold.start <= frame < hold.end()) }
+  claim if succeeds {
+    every hold in @holds { not (hold.start <= frame < hold.end()) }
+  }
 
   index = @find_hold(frame) else return
   if @holds[index].start == frame {
+    if @holds[index].is_pinned { fail Refusal.pinned(@holds[index]) }
     _ = @holds.remove(index)
   } else {
     @holds[index].frames = frame - @holds[index].start
@@ -100,17 +134,54 @@ pub fn Lane.clear(edit self, frame: Frames) {
 
 // Puts a drawing up from this frame to the end of the hold or the blank that was there.
 pub fn Lane.expose(edit self, frame: Frames, drawing: Name) {
-  require frame <= @length
-  claim @length == old @length
-
+  if frame > @length { fail Refusal.outside_shot }
   hold = Hold { start: frame, frames: @span_at(frame).end - frame, drawing }
   index = @count_ended(frame)
   if @start_of(index) > frame {
     @holds.insert(index, hold)
   } else if @holds[index].start == frame {
+    if @holds[index].is_pinned { fail Refusal.pinned(@holds[index]) }
     @holds[index] = hold
   } else {
     @holds[index].frames = frame - @holds[index].start
     @holds.insert(index + 1, hold)
   }
 }
+
+pub fn Lane.toggle_pin(edit self, index: Size) {
+  require index < @holds.size
+
+  claim @holds.size == old @holds.size
+  claim every i in 0..@holds.size {
+    @holds[i] == Hold { ..(old @holds)[i], is_pinned: (old @holds)[i].is_pinned != (i == index) }
+  }
+
+  @holds[index].is_pinned = not @holds[index].is_pinned
+}
+
+// Each move names its holds by frames that they cover, as a cursor does.
+pub type Move =
+  | expose(frame: Frames, drawing: Name)
+  | clear(frame: Frames)
+  | toggle_pin(frame: Frames)
+  | shift(from: Frames, to: Frames, by: Nudge)
+  | resize(frame: Frames, by: Nudge)
+  | fill(frame: Frames)
+
+pub fn Lane.apply(edit self, move: Move) {
+  claim move is :toggle_pin(_) or keeps_pins(old self, self)
+
+  match move {
+    :expose(frame, drawing) => @expose(frame, drawing)
+    :clear(frame) => @clear(frame)
+    :toggle_pin(frame) => @toggle_pin(@hold_under(frame))
+    :shift(from, to, by) => {
+      (first, last) = @find_holds(from, to) else fail Refusal.no_hold
+      @shift(first, last, by)
+    }
+    :resize(frame, by) => @resize(@hold_under(frame), by)
+    :fill(frame) => @fill(@hold_under(frame))
+  }
+}
+
+fn Lane.hold_under(self, frame: Frames) -> Size { @find_hold(frame) else fail Refusal.no_hold }

@@ -1,10 +1,20 @@
 // The marks that an animator writes in a lane's column.
 import ./lane { Lane }
 
-// A drawing's name starts its hold, and a line continues it. A cross starts a blank.
+// A drawing's name starts its hold, and a line continues it. A cross starts a blank, and a diamond
+// marks a pinned pose.
 //
 // The top row of a scrolled screen repeats the name, since the start of its hold is out of sight.
 pub fn cell_text(lane: Lane, frame: Int, is_top_row: Bool) -> Text {
+  pin = if is_pinned_at(lane, frame) { "◆" } else { " " }
+  "{pin} {exposure_text(lane, frame, is_top_row)}"
+}
+
+pub fn is_pinned_at(lane: Lane, frame: Int) -> Bool {
+  lane.find_hold(frame) is some(i) and lane.holds[i].is_pinned and lane.holds[i].start == frame
+}
+
+fn exposure_text(lane: Lane, frame: Int, is_top_row: Bool) -> Text {
   is_start = lane.span_at(frame).start == frame
   match lane.drawing_at(frame) {
     some(name) => if is_start { name } else if is_top_row { "({name})" } else { "│" }

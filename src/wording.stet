@@ -1,0 +1,11 @@
+// What the program says to the person who uses it.
+import ./lane { Refusal }
+
+pub fn refusal(reason: Refusal) -> Text {
+  match reason {
+    :pinned(hold) => "Refused: {hold.drawing} is pinned to frame {hold.start}."
+    :squeezed(hold) => "Refused: {hold.drawing} at frame {hold.start} would have no frames."
+    :outside_shot => "Refused: that would run outside the shot."
+    :no_hold => "There's no drawing here."
+  }
+}
