@@ -1,5 +1,6 @@
 // The state of the editor, and what each command does to it. It knows nothing about the screen.
-import ./lane { Frames, Lane, Move, Nudge }
+import ./lane { Frames, Lane, Move, Nudge, Refusal }
+import ./sheet { LayerRefusal, Sheet }
 import ./wording
 
 pub const frames_per_second = 24
@@ -10,17 +11,22 @@ pub type Command =
   | last_frame
   | previous_hold
   | next_hold
+  | step_layer(Nudge)
   | new_drawing
   | clear
   | toggle_pin
   | shift(Nudge)
   | resize(Nudge)
   | fill
+  | add_layer
+  | remove_layer
+  | restack(Nudge)
   | mark
   | cancel
 
 pub type App {
-  pub readonly lane: Lane,
+  pub readonly sheet: Sheet,
+  pub readonly layer: Size = 0,
   pub readonly frame: Frames = 1,
   // The frames from here to the cursor are selected.
   pub readonly mark: Frames? = none,
@@ -28,7 +34,10 @@ pub type App {
   pub readonly refusal: Text? = none,
 }
 
-pub fn App.new(take lane: Lane) -> App { App { lane } }
+pub fn App.new(take opened: Sheet) -> App { App { sheet: opened } }
+
+// The lane that the cursor is in.
+pub fn App.lane(self) -> read Lane { @sheet.layers[@layer].lane.value }
 
 // Returns the first and the last selected frame. With no mark, both are the cursor's.
 pub fn App.selection(self) -> (Frames, Frames) {
@@ -38,52 +47,79 @@ pub fn App.selection(self) -> (Frames, Frames) {
 
 pub fn App.run(edit self, command: Command) {
   @refusal = none
-  @try_command(command) catch refusal { @refusal = wording.refusal(refusal) }
+  @try_command(command) catch e {
+    @refusal = match e {
+      Refusal(reason) => wording.refusal(reason)
+      LayerRefusal(reason) => wording.layer_refusal(reason)
+    }
+  }
 }
 
 fn App.try_command(edit self, command: Command) {
   match command {
     :step(frames) => @go_to(@frame + frames)
     :first_frame => @go_to(1)
-    :last_frame => @go_to(@lane.length)
-    :previous_hold => @go_to(@lane.span_at(max(@frame - 1, 1)).start)
-    :next_hold => @go_to(@lane.span_at(@frame).end)
+    :last_frame => @go_to(@sheet.length)
+    :previous_hold => @go_to(@lane().span_at(max(@frame - 1, 1)).start)
+    :next_hold => @go_to(@lane().span_at(@frame).end)
+    :step_layer(by) => @go_to_layer(@layer + by)
     :new_drawing => @apply(:expose(@frame, @unused_name()))
     :clear => @apply(:clear(@frame))
     :toggle_pin => @apply(:toggle_pin(@frame))
     :shift(by) => @shift(by)
     :resize(by) => @resize(by)
     :fill => @apply(:fill(@frame))
+    :add_layer => {
+      @sheet.add_layer(@layer, "Layer {@sheet.layers.size + 1}")
+      @go_to_layer(@layer)
+    }
+    :remove_layer => {
+      @sheet.remove_layer(@layer)
+      @go_to_layer(@layer)
+    }
+    :restack(by) => {
+      @sheet.restack(@layer, by)
+      @layer += by
+    }
     :mark => @mark = if @mark is none { @frame } else { none }
     :cancel => @mark = none
   }
 }
 
-fn App.apply(edit self, move: Move) { @lane.apply(move) }
+fn App.apply(edit self, move: Move) { @sheet.apply(@layer, move) }
 
 // The selection moves with its holds, so that pressing the key again moves the same ones.
 fn App.shift(edit self, by: Nudge) {
   (from, to) = @selection()
-  (first, last) = @lane.find_holds(from, to) else fail lane.Refusal.no_hold
+  (first, last) = @lane().find_holds(from, to) else fail Refusal.no_hold
   @apply(:shift(from, to, by))
 
-  (low, high) = (@lane.holds[first].start, @lane.holds[last].end() - 1)
+  (low, high) = (@lane().holds[first].start, @lane().holds[last].end() - 1)
   @frame = (@frame + by).clamp(low, high)
   if @mark is some(mark) { @mark = (mark + by).clamp(low, high) }
 }
 
 // The cursor stays on a hold that's shortened from under it.
 fn App.resize(edit self, by: Nudge) {
-  end = @lane.span_at(@frame).end + by
+  end = @lane().span_at(@frame).end + by
   @apply(:resize(@frame, by))
   @frame = min(@frame, end - 1)
 }
 
 // The cursor stops at the ends of the shot.
-fn App.go_to(edit self, frame: Int) { @frame = frame.clamp(1, @lane.length) }
+fn App.go_to(edit self, frame: Int) { @frame = frame.clamp(1, @sheet.length) }
+
+// A selection belongs to one lane, so it ends here.
+fn App.go_to_layer(edit self, index: Int) {
+  @layer = index.clamp(0, @sheet.layers.size - 1)
+  @mark = none
+}
 
 fn App.unused_name(self) -> Text {
   var number = 1
-  while @lane.holds.any(hold => hold.drawing == "A{number}") { number += 1 }
+  while @sheet.layers.any(layer => layer.lane.holds.any(hold => hold.drawing == "A{number}")) {
+    number += 1
+  }
+
   "A{number}"
 }

@@ -1,24 +1,24 @@
-import ./strips { lane_of, strip_of }
+import ./strips { sheet_of, strip_of, strips_of }
 
 fn after(strip: Str, commands: [Command]) -> App {
-  var app = App.new(lane_of(strip))
+  var app = App.new(sheet_of([strip]))
   for command in commands { app.run(command) }
   app
 }
 
 test "the cursor stays on the hold that it shifts, even as that shrinks against a pin" {
   app = after("a-b--C", [:step(4), :shift(1), :shift(1)])
-  expect strip_of(app.lane) == "a---bC" and app.frame == 5
+  expect strip_of(app.lane()) == "a---bC" and app.frame == 5
 }
 
 test "marked holds move together" {
   app = after("abc...", [:mark, :step(2), :shift(1), :shift(1)])
-  expect strip_of(app.lane) == "..abc." and app.selection() == (3, 5)
+  expect strip_of(app.lane()) == "..abc." and app.selection() == (3, 5)
 }
 
 test "the cursor stays on a hold that's shortened" {
   app = after("a--b", [:step(2), :resize(-1), :resize(-1)])
-  expect strip_of(app.lane) == "ab--" and app.frame == 1
+  expect strip_of(app.lane()) == "ab--" and app.frame == 1
 }
 
 test "a refusal says what's in the way, until the next command" {
@@ -26,4 +26,14 @@ test "a refusal says what's in the way, until the next command" {
   expect after("ab.", [:shift(1)]).refusal == "Refused: b at frame 2 would have no frames."
   expect after("..", [:toggle_pin]).refusal == "There's no drawing here."
   expect after("aB", [:resize(1), :step(1)]).refusal is none
+}
+
+test "a new layer goes in front of the cursor's, and the cursor follows a restacked one" {
+  app = after("a-", [:add_layer, :restack(1)])
+  expect strips_of(app.sheet) == ["a-", ".."] and app.layer == 1
+}
+
+test "removing the back layer leaves the cursor on the one before it" {
+  app = after("a-", [:add_layer, :step_layer(1), :remove_layer])
+  expect strips_of(app.sheet) == [".."] and app.layer == 0
 }

@@ -1,37 +1,86 @@
-// Draws the sheet, with a row for each frame.
+// Draws the sheet, with a row for each frame and a column for each layer.
 import extra/tui { Frame, Style }
 import ./app { App }
 import ./lane { Lane }
 import ./marks
 
+const heading_rows = 2
 const lane_width = 12
+const gap = 1
 
-pub fn draw(edit canvas: Frame, app: App) {
-  number_width = max("{app.lane.length}".size, 5)
-  rows = min(canvas.rows, app.lane.length)
-  top = 1 + first_visible(app.frame - 1, rows, app.lane.length)
-  (from, to) = app.selection()
-  for row in 0..rows {
-    frame = top + row
-    is_current = frame == app.frame
-    number_style = Style { bold: is_current, dim: not is_current }
-    canvas.put(0, row, "{frame}".pad_start(number_width), number_style)
+// The part of the sheet that's on the screen.
+data Window { top_frame: Int, rows: Int, first_layer: Int, layers: Int, number_width: Size }
 
-    text = marks.cell_text(app.lane, frame, is_top_row: row == 0)
-    style = Style { ..cell_style(app.lane, frame), reverse: from <= frame <= to }
-    canvas.put(number_width + 2, row, fitted(text, lane_width), style)
+fn window_for(canvas: Frame, app: App) -> Window {
+  number_width = max("{app.sheet.length}".size, "Frame".size)
+  rows = (canvas.rows - heading_rows).clamp(1, app.sheet.length)
+  layers = ((canvas.columns - number_width) / (lane_width + gap)).clamp(1, app.sheet.layers.size)
+  Window {
+    top_frame: 1 + first_visible(app.frame - 1, rows, app.sheet.length),
+    rows,
+    first_layer: first_visible(app.layer, layers, app.sheet.layers.size),
+    layers,
+    number_width,
   }
-}
-
-fn cell_style(shown: Lane, frame: Int) -> Style {
-  if marks.is_pinned_at(shown, frame) { return Style { color: :yellow, bold: true } }
-  Style { dim: shown.drawing_at(frame) is none }
 }
 
 // Returns the first of `total` items to show, so that the cursor is as near the middle as it can
 // be.
 fn first_visible(cursor: Int, visible: Int, total: Int) -> Int {
   (cursor - visible / 2).clamp(0, total - visible)
+}
+
+// The screen column at which the nth visible lane begins.
+fn Window.left_of(self, nth: Int) -> Int { @number_width + gap + nth * (lane_width + gap) }
+
+pub fn draw(edit canvas: Frame, app: App) {
+  window = window_for(canvas, app)
+  draw_frame_numbers(edit canvas, app, window)
+  for nth in 0..window.layers { draw_layer(edit canvas, app, window, nth) }
+}
+
+fn draw_frame_numbers(edit canvas: Frame, app: App, window: Window) {
+  canvas.put(0, 1, "Frame".pad_start(window.number_width), Style { underline: true })
+  for row in 0..window.rows {
+    frame = window.top_frame + row
+    has_pin = app.sheet.layers.any(layer => marks.is_pinned_at(layer.lane.value, frame))
+    style = Style {
+      color: if has_pin { :yellow } else { :usual },
+      dim: not has_pin and frame != app.frame,
+      reverse: frame == app.frame,
+    }
+
+    canvas.put(0, heading_rows + row, "{frame}".pad_start(window.number_width), style)
+  }
+}
+
+fn draw_layer(edit canvas: Frame, app: App, window: Window, nth: Int) {
+  index = window.first_layer + nth
+  layer = app.sheet.layers[index]
+  left = window.left_of(nth)
+  canvas.put(left, 0, "  {depth_label(index, app.sheet.layers.size)}", Style { dim: true })
+  heading_style = Style { underline: true, bold: index == app.layer }
+  canvas.put(left, 1, fitted("  {layer.name}", lane_width), heading_style)
+
+  (from, to) = app.selection()
+  for row in 0..window.rows {
+    frame = window.top_frame + row
+    text = marks.cell_text(layer.lane.value, frame, is_top_row: row == 0)
+    is_selected = index == app.layer and from <= frame <= to
+    style = Style { ..cell_style(layer.lane.value, frame), reverse: is_selected }
+    canvas.put(left, heading_rows + row, fitted(text, lane_width), style)
+  }
+}
+
+// Says where a layer is in the stack, which also shows whether others are off the screen.
+fn depth_label(index: Int, count: Int) -> Text {
+  if index == 0 { return "front" }
+  if index == count - 1 { "back" } else { "{index + 1} of {count}" }
+}
+
+fn cell_style(shown: Lane, frame: Int) -> Style {
+  if marks.is_pinned_at(shown, frame) { return Style { color: :yellow, bold: true } }
+  Style { dim: shown.drawing_at(frame) is none }
 }
 
 fn fitted(text: Str, width: Size) -> Text {

@@ -11,6 +11,8 @@ pub table command_for(key: Key, mods: Mods) -> Command? {
   :end or :char('G')       | :plain => :last_frame
   :char('[')               | :plain => :previous_hold
   :char(']')               | :plain => :next_hold
+  :left or :char('h')      | :plain => :step_layer(-1)
+  :right or :char('l')     | :plain => :step_layer(1)
   :char('n')               | :plain => :new_drawing
   :delete or :char('x')    | :plain => :clear
   :char('p')               | :plain => :toggle_pin
@@ -21,9 +23,15 @@ pub table command_for(key: Key, mods: Mods) -> Command? {
   :char('-')               | :plain => :resize(-1)
   :char('+') or :char('=') | :plain => :resize(1)
   :char('f')               | :plain => :fill
+  :char('a')               | :plain => :add_layer
+  :char('D')               | :plain => :remove_layer
+  :char('<')               | :plain => :restack(-1)
+  :char('>')               | :plain => :restack(1)
+  :left                    | :shift => :restack(-1)
+  :right                   | :shift => :restack(1)
   :char('v')               | :plain => :mark
   :escape                  | :plain => :cancel
   _                        | _      => none
 }
 
-pub const hints = "n new  J/K shift  +/- hold  p pin  v mark  q quit"
+pub const hints = "n new  J/K shift  +/- hold  p pin  v mark  </> restack  q quit"

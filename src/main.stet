@@ -7,7 +7,7 @@ import screen_io { ScreenIo }
 import terminal
 import extra/term_ui as ui
 import ./app { App, frames_per_second }
-import ./lane { Lane }
+import ./sheet { Sheet }
 import ./view
 
 // Edits an exposure sheet.
@@ -31,7 +31,7 @@ fn run_on_screen(edit app: App) -> ui.Ending {
 
 fn main() -> u8 {
   _ = cli.read<Options>("lanes") catch e { return cli.report(e) }
-  var app = App.new(Lane.new(2 * frames_per_second))
+  var app = App.new(Sheet.new(2 * frames_per_second, "Layer 1"))
   ending = run_on_screen(edit app) catch e {
     return io.report(1, "lanes: can't use the terminal: {e}")
   }

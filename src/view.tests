@@ -1,32 +1,48 @@
 // A Session runs the view with no terminal.
-import ./lane { Lane }
+import ./sheet { Sheet }
 
-// Returns the lines on a screen of 80 by 6 after these keys are typed on a blank shot.
+// Returns the screen's lines after these keys are typed on a blank shot, with single spaces between
+// their words.
 fn screen_after(typed: Str) -> List<Text> {
-  var app = App.new(Lane.new(48)), session = ui.Session.new((80, 6))
+  var app = App.new(Sheet.new(48, "Layer 1")), session = ui.Session.new((80, 10))
   session.send_keys(typed)
   frame = session.render((edit provider) => with ui.View = edit provider { show(edit app) })
   frame.text().lines().map(line => line.words().list().join(" "))
 }
 
+// Whether each of these begins a line of the screen, one below another.
+fn shows(typed: Str, lines: [Str]) -> Bool {
+  screen = screen_after(typed)
+  any top in 0..=screen.size - lines.size {
+    every row in 0..lines.size { "{screen[top + row]} ".starts_with("{lines[row]} ") }
+  }
+}
+
 test "drawings and blanks are written down the lane" {
-  expect screen_after("njjnjxg")[..5] == ["1 A1", "2 │", "3 A2", "4 ×", "5 ·"]
+  expect shows("njjnjxg", ["1 A1", "2 │", "3 A2", "4 ×", "5 ·"])
 }
 
 test "a hold that starts above the screen is named on the top row" {
-  expect screen_after("nGj")[..2] == ["44 (A1)", "45 │"]
+  expect screen_after("nGj").any(line => line.contains("(A1)"))
+  expect shows("nGj", ["47 │", "48 │"])
 }
 
 test "brackets jump between holds" {
-  expect screen_after("njjng]x")[2] == "3 ×"
-  expect screen_after("njjn[x")[0] == "1 ×"
+  expect shows("njjng]x", ["1 A1", "2 │", "3 ×"])
+  expect shows("njjn[x", ["1 ×", "2 ·", "3 A2"])
 }
 
 test "a pinned pose has a diamond, and refuses to move" {
-  screen = screen_after("njjnpJ")
-  expect screen[2] == "3 ◆ A2" and screen[5] == "Refused: A2 is pinned to frame 3."
+  expect shows("njjnpJ", ["3 ◆ A2"]) and shows("njjnpJ", ["Refused: A2 is pinned to frame 3."])
 }
 
-test "Shift and an arrow move a hold" {
-  expect screen_after("njn\x1b[1;2B")[..3] == ["1 A1", "2 │", "3 A2"]
+test "Shift and an arrow move a hold" { expect shows("njn\x1b[1;2B", ["1 A1", "2 │", "3 A2"]) }
+
+test "layers are shown from front to back" {
+  expect shows("nan", ["front back", "Frame Layer 2 Layer 1", "1 A2 A1"])
+  expect shows("nan>", ["front back", "Frame Layer 1 Layer 2", "1 A1 A2"])
+}
+
+test "the screen scrolls sideways to the cursor's layer" {
+  expect shows("aaaaaaaa", ["front 2 of 9"]) and shows("aaaaaaaallllllll", ["5 of 9"])
 }

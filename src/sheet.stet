@@ -1,0 +1,90 @@
+// An exposure sheet: the layers of one shot, each with its lane.
+import ./lane { Frames, Lane, Move, Name, Refusal, keeps_pins }
+
+// Lanes are shared, so a copy of a sheet is cheap however many holds it has.
+pub data Layer { name: Name, lane: Frozen<Lane> }
+
+// The first layer is in front.
+pub type Sheet { pub readonly length: Frames, pub readonly layers: List<Layer> }
+  claim @layers.size >= 1
+
+  // Every lane is as long as the shot.
+  claim every layer in @layers { layer.lane.length == @length }
+
+  // A change that's refused changes nothing.
+  claim every method {
+    if fails { self == old self }
+  }
+
+pub type LayerRefusal = only_layer | already_in_front | already_at_back
+
+// A shot with one blank layer.
+pub fn Sheet.new(length: Frames, name: Name) -> Sheet {
+  Sheet { length, layers: [blank_layer(name, length)] }
+}
+
+fn blank_layer(name: Name, length: Frames) -> Layer {
+  Layer { name, lane: Frozen.of(Lane.new(length)) }
+}
+
+// Makes a move in one layer's lane.
+pub fn Sheet.apply(edit self, index: Size, move: Move) {
+  require index < @layers.size
+
+  claim @layers.size == old @layers.size
+  claim every i in 0..@layers.size { i == index or @layers[i] == (old @layers)[i] }
+  claim move is :toggle_pin(_)
+    or keeps_pins((old @layers)[index].lane.value, @layers[index].lane.value)
+
+  var changed = copy @layers[index].lane.value
+  changed.apply(move)
+  @layers[index].lane = Frozen.of(changed)
+}
+
+// Adds a blank layer in front of the one at this index.
+pub fn Sheet.add_layer(edit self, index: Size, name: Name) {
+  require index <= @layers.size
+
+  claim @layers[..index] + @layers[index + 1..] == old @layers
+
+  @layers.insert(index, blank_layer(name, @length))
+}
+
+pub fn Sheet.remove_layer(edit self, index: Size) {
+  require index < @layers.size
+
+  claim if succeeds {
+    @layers == (old @layers)[..index] + (old @layers)[index + 1..]
+  }
+
+  claim if succeeds {
+    every hold in (old @layers)[index].lane.holds { not hold.is_pinned }
+  }
+
+  if @layers[index].lane.holds.first_where(hold => hold.is_pinned) is some(pinned) {
+    fail Refusal.pinned(pinned)
+  }
+
+  if @layers.size == 1 { fail LayerRefusal.only_layer }
+  _ = @layers.remove(index)
+}
+
+// Swaps a layer with the one in front of it, for -1, or the one behind it, for 1.
+pub fn Sheet.restack(edit self, index: Size, by: lane.Nudge) {
+  require index < @layers.size
+
+  claim succeeds == (0 <= index + by < @layers.size)
+  claim if succeeds { @layers[index + by] == (old @layers)[index] }
+
+  // No layer is lost, and nobody's timing changes.
+  claim is_permutation(@layers, old @layers)
+
+  if index + by < 0 { fail LayerRefusal.already_in_front }
+  if index + by >= @layers.size { fail LayerRefusal.already_at_back }
+  @layers.swap(index, index + by)
+}
+
+// The drawings that are up in a frame, from front to back.
+pub fn Sheet.picture_at(self, frame: Int) -> List<Str> {
+  @layers.filter_map(layer => layer.lane.drawing_at(frame))
+}
