@@ -18,6 +18,8 @@ pub type Command =
   | shift(Nudge)
   | resize(Nudge)
   | fill
+  | nest
+  | unnest
   | add_layer
   | remove_layer
   | restack(Nudge)
@@ -33,6 +35,8 @@ pub type App {
   // Why the last command was refused.
   pub readonly refusal: Text? = none,
 }
+
+type NoMark {}
 
 pub fn App.new(take opened: Sheet) -> App { App { sheet: opened } }
 
@@ -50,6 +54,7 @@ pub fn App.run(edit self, command: Command) {
   @try_command(command) catch e {
     @refusal = match e {
       Refusal(reason) => wording.refusal(reason)
+      NoMark(_) => wording.no_mark
       LayerRefusal(reason) => wording.layer_refusal(reason)
     }
   }
@@ -69,6 +74,8 @@ fn App.try_command(edit self, command: Command) {
     :shift(by) => @shift(by)
     :resize(by) => @resize(by)
     :fill => @apply(:fill(@frame))
+    :nest => @nest()
+    :unnest => @apply(:unnest(@frame))
     :add_layer => {
       @sheet.add_layer(@layer, "Layer {@sheet.layers.size + 1}")
       @go_to_layer(@layer)
@@ -106,6 +113,13 @@ fn App.resize(edit self, by: Nudge) {
   @frame = min(@frame, end - 1)
 }
 
+fn App.nest(edit self) {
+  if @mark is none { fail NoMark {} }
+  (from, to) = @selection()
+  @apply(:nest(from, to))
+  @mark = none
+}
+
 // The cursor stops at the ends of the shot.
 fn App.go_to(edit self, frame: Int) { @frame = frame.clamp(1, @sheet.length) }
 
@@ -116,10 +130,8 @@ fn App.go_to_layer(edit self, index: Int) {
 }
 
 fn App.unused_name(self) -> Text {
+  used = @sheet.drawings()
   var number = 1
-  while @sheet.layers.any(layer => layer.lane.holds.any(hold => hold.drawing == "A{number}")) {
-    number += 1
-  }
-
+  while used.has("A{number}") { number += 1 }
   "A{number}"
 }

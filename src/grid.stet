@@ -80,7 +80,8 @@ fn depth_label(index: Int, count: Int) -> Text {
 
 fn cell_style(shown: Lane, frame: Int) -> Style {
   if marks.is_pinned_at(shown, frame) { return Style { color: :yellow, bold: true } }
-  Style { dim: shown.drawing_at(frame) is none }
+  is_in_cycle = shown.find_hold(frame) is some(i) and shown.holds[i].content is :cycle(_)
+  Style { color: if is_in_cycle { :cyan } else { :usual }, dim: shown.drawing_at(frame) is none }
 }
 
 fn fitted(text: Str, width: Size) -> Text {

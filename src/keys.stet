@@ -23,6 +23,8 @@ pub table command_for(key: Key, mods: Mods) -> Command? {
   :char('-')               | :plain => :resize(-1)
   :char('+') or :char('=') | :plain => :resize(1)
   :char('f')               | :plain => :fill
+  :char('c')               | :plain => :nest
+  :char('C')               | :plain => :unnest
   :char('a')               | :plain => :add_layer
   :char('D')               | :plain => :remove_layer
   :char('<')               | :plain => :restack(-1)
@@ -34,4 +36,4 @@ pub table command_for(key: Key, mods: Mods) -> Command? {
   _                        | _      => none
 }
 
-pub const hints = "n new  J/K shift  +/- hold  p pin  v mark  </> restack  q quit"
+pub const hints = "n new  J/K shift  +/- hold  p pin  v mark  c cycle  </> restack  q quit"

@@ -2,7 +2,7 @@
 //
 // It stores only its holds. The frames between them are its blanks, so a blank can appear, grow or
 // vanish without being an item of its own.
-part lane_timing
+part lane_cycles, lane_timing
 
 // A frame's number or a count of frames. As on a paper sheet, the first frame is 1.
 pub type Frames = Size where it >= 1
@@ -10,7 +10,31 @@ pub type Frames = Size where it >= 1
 // A drawing is known by its name, on whichever layer it appears.
 pub type Name = Text where not it.is_empty(), "can't be empty"
 
-pub data Hold { start: Frames, frames: Frames, drawing: Name, is_pinned: Bool = false }
+// A cycle plays its pass over and over for as long as it's held, and may stop partway through a
+// repeat.
+pub type Content = drawing(Name) | cycle(Pass)
+
+pub type Pass = Lane
+  where it.holds.size > 0 and it.holds[0].start == 1 and it.holds.all(hold => not hold.is_pinned),
+    "must start with a drawing, and have no pins"
+
+// A cycle needs one whole pass, so that each drawing in it is seen.
+pub fn Content.fewest_frames(self) -> Frames {
+  match self {
+    :drawing(_) => 1
+    :cycle(pass) => pass.length
+  }
+}
+
+// The drawing that comes up first.
+pub fn Content.pose(self) -> Str {
+  match self {
+    :drawing(name) => name
+    :cycle(pass) => pass.holds[0].content.pose()
+  }
+}
+
+pub data Hold { start: Frames, frames: Frames, content: Content, is_pinned: Bool = false }
 
 // The frame after the hold's last.
 pub fn Hold.end(self) -> Int { @start + @frames }
@@ -19,6 +43,9 @@ pub type Lane { pub readonly length: Frames, pub readonly holds: List<Hold> }
   // No hold runs past the end of the lane, and no frame has two.
   claim every hold in @holds { hold.end() <= @length + 1 }
   claim every i in 1..@holds.size { @holds[i - 1].end() <= @holds[i].start }
+
+  // Nothing is squeezed to no frames. A cycle's pass is a lane too, so this holds at every depth.
+  claim every hold in @holds { hold.frames >= hold.content.fewest_frames() }
 
   // A pinned pose stays on its frame until it's unpinned.
   claim every method except [toggle_pin, apply] { keeps_pins(old self, self) }
@@ -33,14 +60,21 @@ pub spec fn keeps_pins(was: Lane, now: Lane) -> Bool {
   every hold in was.holds {
     if hold.is_pinned {
       any kept in now.holds {
-        kept.is_pinned and kept.start == hold.start and kept.drawing == hold.drawing
+        kept.is_pinned and kept.start == hold.start and kept.content.pose() == hold.content.pose()
       }
     }
   }
 }
 
 // Why a move wasn't made. A case that has a hold names the one that's in the way.
-pub type Refusal = pinned(Hold) | squeezed(Hold) | outside_shot | no_hold
+pub type Refusal =
+  | pinned(Hold)
+  | pinned_inside(Hold)
+  | squeezed(Hold)
+  | outside_shot
+  | too_deep
+  | no_hold
+  | no_cycle
 
 pub fn Lane.new(length: Frames) -> Lane { Lane { length, holds: [] } }
 
@@ -95,7 +129,16 @@ pub fn Lane.find_holds(self, from: Frames, to: Frames) -> (Size, Size)? {
   if first <= last { (first, last) } else { none }
 }
 
-pub fn Lane.drawing_at(self, frame: Int) -> Str? { @holds[try @find_hold(frame)].drawing }
+// Returns which frame of its pass a cycle is on, in a frame of the lane that holds it.
+pub fn Hold.frame_in(self, pass: Lane, frame: Int) -> Int { (frame - @start) % pass.length + 1 }
+
+pub fn Lane.drawing_at(self, frame: Int) -> Str? {
+  hold = @holds[try @find_hold(frame)]
+  match hold.content {
+    :drawing(name) => name
+    :cycle(pass) => pass.drawing_at(hold.frame_in(pass, frame))
+  }
+}
 
 // The frames from `start` up to, but not including, `end`.
 pub data Span { start: Int, end: Int }
@@ -110,6 +153,16 @@ pub fn Lane.span_at(self, frame: Int) -> Span {
   }
 
   Span { start: if index == 0 { 1 } else { @holds[index - 1].end() }, end: @start_of(index) }
+}
+
+// Like `span_at`, but inside a cycle it returns the frames of just one drawing or blank.
+pub fn Lane.exposure_at(self, frame: Int) -> Span {
+  hold = @holds[@find_hold(frame) else return @span_at(frame)]
+  :cycle(pass) = hold.content else return @span_at(frame)
+  inner_frame = hold.frame_in(pass, frame)
+  inner = pass.exposure_at(inner_frame)
+  offset = frame - inner_frame
+  Span { start: inner.start + offset, end: min(inner.end + offset, hold.end()) }
 }
 
 // Returns the frame on which a hold starts. Past the last hold, that's the end of the lane.
@@ -128,14 +181,14 @@ pub fn Lane.clear(edit self, frame: Frames) {
     if @holds[index].is_pinned { fail Refusal.pinned(@holds[index]) }
     _ = @holds.remove(index)
   } else {
-    @holds[index].frames = frame - @holds[index].start
+    @holds[index].cut_at(frame)
   }
 }
 
 // Puts a drawing up from this frame to the end of the hold or the blank that was there.
 pub fn Lane.expose(edit self, frame: Frames, drawing: Name) {
   if frame > @length { fail Refusal.outside_shot }
-  hold = Hold { start: frame, frames: @span_at(frame).end - frame, drawing }
+  hold = Hold { start: frame, frames: @span_at(frame).end - frame, content: :drawing(drawing) }
   index = @count_ended(frame)
   if @start_of(index) > frame {
     @holds.insert(index, hold)
@@ -143,7 +196,7 @@ pub fn Lane.expose(edit self, frame: Frames, drawing: Name) {
     if @holds[index].is_pinned { fail Refusal.pinned(@holds[index]) }
     @holds[index] = hold
   } else {
-    @holds[index].frames = frame - @holds[index].start
+    @holds[index].cut_at(frame)
     @holds.insert(index + 1, hold)
   }
 }
@@ -167,6 +220,8 @@ pub type Move =
   | shift(from: Frames, to: Frames, by: Nudge)
   | resize(frame: Frames, by: Nudge)
   | fill(frame: Frames)
+  | nest(from: Frames, to: Frames)
+  | unnest(frame: Frames)
 
 pub fn Lane.apply(edit self, move: Move) {
   claim move is :toggle_pin(_) or keeps_pins(old self, self)
@@ -181,7 +236,23 @@ pub fn Lane.apply(edit self, move: Move) {
     }
     :resize(frame, by) => @resize(@hold_under(frame), by)
     :fill(frame) => @fill(@hold_under(frame))
+    :nest(from, to) => {
+      if to > @length { fail Refusal.outside_shot }
+      (first, last) = @find_holds(from, to) else fail Refusal.no_hold
+      @nest(first, last, to)
+    }
+    :unnest(frame) => @unnest(@hold_under(frame))
   }
 }
 
 fn Lane.hold_under(self, frame: Frames) -> Size { @find_hold(frame) else fail Refusal.no_hold }
+
+// The names of the drawings in this lane, including those in its cycles.
+pub fn Lane.add_drawings(self, edit names: Set<Text>) {
+  for hold in @holds {
+    match hold.content {
+      :drawing(name) => _ = names.add(name)
+      :cycle(pass) => pass.add_drawings(edit names)
+    }
+  }
+}

@@ -2,8 +2,10 @@ import ./strips { lane_of, strip_of }
 
 test "a frame shows its hold's drawing, or nothing in a blank" {
   lane = lane_of(".a--..b")
-  expect lane.holds
-    == [Hold { start: 2, frames: 3, drawing: "a" }, Hold { start: 7, frames: 1, drawing: "b" }]
+  expect lane.holds == [
+    Hold { start: 2, frames: 3, content: :drawing("a") },
+    Hold { start: 7, frames: 1, content: :drawing("b") },
+  ]
   expect lane.drawing_at(1) is none and lane.drawing_at(4) == "a" and lane.drawing_at(5) is none
   expect lane.span_at(1) == Span { start: 1, end: 2 }
   expect lane.span_at(3) == Span { start: 2, end: 5 }
@@ -66,10 +68,10 @@ test "against a pinned pose or the end of the shot, the shifted hold gives way i
 }
 
 test "a shift that would move a pin, squeeze a drawing or leave the shot is refused" {
-  expect shifted(".aB-c.", 0, 2, 1) fails :pinned(Hold { drawing: "b", .. })
-  expect shifted("a-bc.", 1, 1, 1) fails :squeezed(Hold { drawing: "c", .. })
-  expect shifted("ab-", 1, 1, -1) fails :squeezed(Hold { drawing: "a", .. })
-  expect shifted("a-bC", 1, 1, 1) fails :squeezed(Hold { drawing: "b", .. })
+  expect shifted(".aB-c.", 0, 2, 1) fails :pinned(Hold { content: :drawing("b"), .. })
+  expect shifted("a-bc.", 1, 1, 1) fails :squeezed(Hold { content: :drawing("c"), .. })
+  expect shifted("ab-", 1, 1, -1) fails :squeezed(Hold { content: :drawing("a"), .. })
+  expect shifted("a-bC", 1, 1, 1) fails :squeezed(Hold { content: :drawing("b"), .. })
   expect shifted("a-.", 0, 0, -1) fails :outside_shot
 }
 
@@ -87,9 +89,9 @@ test "a resized hold trades a frame with what follows it" {
 }
 
 test "a resize that would move a pin, squeeze a drawing or leave the shot is refused" {
-  expect resized("aB-", 0, 1) fails :pinned(Hold { drawing: "b", .. })
-  expect resized("ab.", 0, 1) fails :squeezed(Hold { drawing: "b", .. })
-  expect resized("ab.", 0, -1) fails :squeezed(Hold { drawing: "a", .. })
+  expect resized("aB-", 0, 1) fails :pinned(Hold { content: :drawing("b"), .. })
+  expect resized("ab.", 0, 1) fails :squeezed(Hold { content: :drawing("b"), .. })
+  expect resized("ab.", 0, -1) fails :squeezed(Hold { content: :drawing("a"), .. })
   expect resized(".a", 0, 1) fails :outside_shot
 }
 
@@ -98,4 +100,54 @@ test "filling stretches a hold up to the next, or to the end of the shot" {
   lane.fill(0)
   lane.fill(1)
   expect strip_of(lane) == "a--B--"
+}
+
+fn after_moves(strip: Str, moves: [Move]) -> Text {
+  var lane = lane_of(strip)
+  for move in moves { lane.apply(move) }
+  strip_of(lane)
+}
+
+test "the selected frames repeat up to the next hold" {
+  expect after_moves("a-b.....C", [:nest(1, 3)]) == "a-ba-ba-C"
+  expect after_moves("ab------", [:nest(1, 3)]) == "ab-ab-ab"
+  expect after_moves("a.......", [:nest(1, 3)]) == "a..a..a."
+}
+
+test "a pass begins with the whole of its first hold" {
+  expect after_moves("..a-b....", [:nest(1, 5)]) == "..a-ba-ba"
+  expect after_moves("..a-b....", [:nest(4, 5)]) == "..a-ba-ba"
+}
+
+test "a cycle can be nested in another" {
+  expect after_moves("ab...........", [:nest(1, 2), :expose(6, "c"), :nest(1, 6)])
+    == "ababacababaca"
+}
+
+test "a cycle shifts, stretches and shrinks like any hold, but keeps one whole pass" {
+  expect after_moves("ab-..c-", [:nest(1, 3), :shift(6, 6, 1)]) == "ab-ab-c"
+  expect after_moves("ab-..c-", [:nest(1, 3), :shift(1, 1, 1)]) == ".ab-abc"
+  expect after_moves("ab-.c-", [:nest(1, 3), :resize(1, -1)]) == "ab-c--"
+  expect after_moves("ab-c-", [:nest(1, 3), :shift(4, 4, -1)]) fails :squeezed(_)
+  expect after_moves("abc...", [:nest(1, 3), :clear(3)]) fails :squeezed(_)
+  expect after_moves("abc...", [:nest(1, 3), :expose(2, "z")]) fails :squeezed(_)
+  expect after_moves("abc...", [:nest(1, 3), :nest(1, 2)]) fails :squeezed(_)
+}
+
+test "only the first pose of a cycle can be pinned, and it keeps its pin" {
+  expect after_moves("Ab..", [:nest(1, 2)]) == "Abab"
+  expect after_moves("Ab..", [:nest(1, 2), :shift(3, 3, 1)]) fails :pinned(_)
+  expect after_moves("Ab..", [:nest(1, 2), :unnest(4)]) == "Ab.."
+  expect after_moves("aB..", [:nest(1, 2)]) fails :pinned_inside(_)
+}
+
+test "only drawings can be nested, and only cycles unnested" {
+  expect after_moves("a..b", [:nest(2, 3)]) fails :no_hold
+  expect after_moves("a..b", [:unnest(1)]) fails :no_cycle
+}
+
+test "cycles nest only so deep" {
+  moves = List.filled(max_cycle_depth, Move.nest(1, 2))
+  expect after_moves("ab..", moves) == "abab"
+  expect after_moves("ab..", moves + [Move.nest(1, 2)]) fails :too_deep
 }

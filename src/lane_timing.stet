@@ -7,10 +7,13 @@ pub type Nudge = Int where it == -1 or it == 1
 // Every change to a hold's timing is judged here.
 fn Hold.retimed(self, start: Int, end: Int, length: Frames) -> Hold {
   if @is_pinned and start != @start { fail Refusal.pinned(self) }
-  if end <= start { fail Refusal.squeezed(self) }
+  if end - start < @content.fewest_frames() { fail Refusal.squeezed(self) }
   if start < 1 or end > length + 1 { fail Refusal.outside_shot }
   Hold { ..self, start, frames: end - start }
 }
+
+// Drops the hold's frames from `end` on.
+fn Hold.cut_at(edit self, end: Int) { @frames = @retimed(@start, end, @end() - 1).frames }
 
 // Whether the hold after this one follows it with no blank between them.
 fn Lane.touches_next(self, index: Int) -> Bool {
@@ -25,7 +28,7 @@ fn Lane.has_fixed_end(self, index: Size) -> Bool {
 // The same drawings in the same order, with every pinned pose on its frame.
 spec fn is_retiming(was: [Hold], now: [Hold]) -> Bool {
   now.size == was.size and every i in 0..was.size {
-    now[i].drawing == was[i].drawing
+    now[i].content == was[i].content
       and now[i].is_pinned == was[i].is_pinned
       and (not was[i].is_pinned or now[i].start == was[i].start)
   }

@@ -7,15 +7,24 @@ import ./lane { Lane }
 // The top row of a scrolled screen repeats the name, since the start of its hold is out of sight.
 pub fn cell_text(lane: Lane, frame: Int, is_top_row: Bool) -> Text {
   pin = if is_pinned_at(lane, frame) { "◆" } else { " " }
-  "{pin} {exposure_text(lane, frame, is_top_row)}"
+  "{pin} {cycle_marks(lane, frame)}{exposure_text(lane, frame, is_top_row)}"
 }
 
 pub fn is_pinned_at(lane: Lane, frame: Int) -> Bool {
   lane.find_hold(frame) is some(i) and lane.holds[i].is_pinned and lane.holds[i].start == frame
 }
 
+// A mark for each cycle that this frame is in, from the outside in. An arrow starts each pass.
+fn cycle_marks(lane: Lane, frame: Int) -> Text {
+  hold = lane.holds[lane.find_hold(frame) else return ""]
+  :cycle(pass) = hold.content else return ""
+  inner_frame = hold.frame_in(pass, frame)
+  mark = if inner_frame == 1 { "↻" } else { "┊" }
+  "{mark} {cycle_marks(pass, inner_frame)}"
+}
+
 fn exposure_text(lane: Lane, frame: Int, is_top_row: Bool) -> Text {
-  is_start = lane.span_at(frame).start == frame
+  is_start = lane.exposure_at(frame).start == frame
   match lane.drawing_at(frame) {
     some(name) => if is_start { name } else if is_top_row { "({name})" } else { "│" }
     none => if is_start { "×" } else { "·" }

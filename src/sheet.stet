@@ -88,3 +88,10 @@ pub fn Sheet.restack(edit self, index: Size, by: lane.Nudge) {
 pub fn Sheet.picture_at(self, frame: Int) -> List<Str> {
   @layers.filter_map(layer => layer.lane.drawing_at(frame))
 }
+
+// Each drawing that the shot needs, once.
+pub fn Sheet.drawings(self) -> Set<Text> {
+  var names = Set<Text>()
+  for layer in @layers { layer.lane.add_drawings(edit names) }
+  names
+}

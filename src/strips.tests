@@ -33,7 +33,7 @@ pub fn strip_of(shown: Lane) -> Text {
   for frame in 1..=shown.length {
     strip.add(match shown.drawing_at(frame) {
       none => "."
-      some(name) => if shown.span_at(frame).start == frame { name } else { "-" }
+      some(name) => if shown.exposure_at(frame).start == frame { name } else { "-" }
     })
   }
 

@@ -1,5 +1,6 @@
 // A Session runs the view with no terminal.
 import ./sheet { Sheet }
+import ./wording
 
 // Returns the screen's lines after these keys are typed on a blank shot, with single spaces between
 // their words.
@@ -45,4 +46,9 @@ test "layers are shown from front to back" {
 
 test "the screen scrolls sideways to the cursor's layer" {
   expect shows("aaaaaaaa", ["front 2 of 9"]) and shows("aaaaaaaallllllll", ["5 of 9"])
+}
+
+test "a cycle has an arrow at the start of each pass" {
+  expect shows("njnkvjjcg", ["1 ↻ A1", "2 ┊ A2", "3 ┊ │", "4 ↻ A1"])
+  expect shows("nc", [wording.no_mark])
 }

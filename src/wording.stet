@@ -1,12 +1,22 @@
 // What the program says to the person who uses it.
-import ./lane { Refusal }
+import ./lane { Refusal, max_cycle_depth }
 import ./sheet { LayerRefusal }
+
+pub const no_mark = "Press v on the first frame of the cycle, and then c on its last."
 
 pub fn refusal(reason: Refusal) -> Text {
   match reason {
-    :pinned(hold) => "Refused: {hold.drawing} is pinned to frame {hold.start}."
-    :squeezed(hold) => "Refused: {hold.drawing} at frame {hold.start} would have no frames."
+    :pinned(hold) => "Refused: {hold.content.pose()} is pinned to frame {hold.start}."
+    :pinned_inside(hold) =>
+      "Refused: {hold.content.pose()} is pinned, so it can only come first in a cycle."
+    :squeezed(hold) => match hold.content {
+      :drawing(name) => "Refused: {name} at frame {hold.start} would have no frames."
+      :cycle(pass) =>
+        "Refused: the cycle at frame {hold.start} needs {pass.length} frames for a whole pass."
+    }
     :outside_shot => "Refused: that would run outside the shot."
+    :too_deep => "Refused: cycles can nest only {max_cycle_depth} deep."
+    :no_cycle => "There's no cycle here."
     :no_hold => "There's no drawing here."
   }
 }
