@@ -1,6 +1,7 @@
 // The state of the editor, and what each command does to it. It knows nothing about the screen.
 import ./lane { Frames, Lane, Move, Nudge, Refusal }
 import ./sheet { LayerRefusal, Sheet }
+import ./tally { Tally }
 import ./wording
 
 pub const frames_per_second = 24
@@ -28,6 +29,8 @@ pub type Command =
 
 pub type App {
   pub readonly sheet: Sheet,
+  // This is counted again whenever the sheet changes.
+  pub readonly tally: Frozen<Tally>,
   pub readonly layer: Size = 0,
   pub readonly frame: Frames = 1,
   // The frames from here to the cursor are selected.
@@ -38,7 +41,9 @@ pub type App {
 
 type NoMark {}
 
-pub fn App.new(take opened: Sheet) -> App { App { sheet: opened } }
+pub fn App.new(take opened: Sheet) -> App {
+  App { tally: Frozen.of(Tally.new(opened)), sheet: opened }
+}
 
 // The lane that the cursor is in.
 pub fn App.lane(self) -> read Lane { @sheet.layers[@layer].lane.value }
@@ -50,6 +55,7 @@ pub fn App.selection(self) -> (Frames, Frames) {
 }
 
 pub fn App.run(edit self, command: Command) {
+  before = @sheet
   @refusal = none
   @try_command(command) catch e {
     @refusal = match e {
@@ -58,6 +64,8 @@ pub fn App.run(edit self, command: Command) {
       LayerRefusal(reason) => wording.layer_refusal(reason)
     }
   }
+
+  if @sheet != before { @tally = Frozen.of(Tally.new(@sheet)) }
 }
 
 fn App.try_command(edit self, command: Command) {
@@ -130,8 +138,7 @@ fn App.go_to_layer(edit self, index: Int) {
 }
 
 fn App.unused_name(self) -> Text {
-  used = @sheet.drawings()
   var number = 1
-  while used.has("A{number}") { number += 1 }
+  while @tally.drawings.has("A{number}") { number += 1 }
   "A{number}"
 }

@@ -6,6 +6,7 @@ import ./marks
 
 const heading_rows = 2
 const lane_width = 12
+const picture_width = 9
 const gap = 1
 
 // The part of the sheet that's on the screen.
@@ -14,7 +15,10 @@ data Window { top_frame: Int, rows: Int, first_layer: Int, layers: Int, number_w
 fn window_for(canvas: Frame, app: App) -> Window {
   number_width = max("{app.sheet.length}".size, "Frame".size)
   rows = (canvas.rows - heading_rows).clamp(1, app.sheet.length)
-  layers = ((canvas.columns - number_width) / (lane_width + gap)).clamp(1, app.sheet.layers.size)
+  layers = ((canvas.columns - number_width - gap - picture_width) / (lane_width + gap)).clamp(
+    1,
+    app.sheet.layers.size,
+  )
   Window {
     top_frame: 1 + first_visible(app.frame - 1, rows, app.sheet.length),
     rows,
@@ -37,6 +41,7 @@ pub fn draw(edit canvas: Frame, app: App) {
   window = window_for(canvas, app)
   draw_frame_numbers(edit canvas, app, window)
   for nth in 0..window.layers { draw_layer(edit canvas, app, window, nth) }
+  draw_pictures(edit canvas, app, window)
 }
 
 fn draw_frame_numbers(edit canvas: Frame, app: App, window: Window) {
@@ -69,6 +74,18 @@ fn draw_layer(edit canvas: Frame, app: App, window: Window, nth: Int) {
     is_selected = index == app.layer and from <= frame <= to
     style = Style { ..cell_style(layer.lane.value, frame), reverse: is_selected }
     canvas.put(left, heading_rows + row, fitted(text, lane_width), style)
+  }
+}
+
+fn draw_pictures(edit canvas: Frame, app: App, window: Window) {
+  left = window.left_of(window.layers)
+  canvas.put(left, 1, fitted("Picture", picture_width), Style { underline: true })
+  for row in 0..window.rows {
+    frame = window.top_frame + row
+    picture = app.tally.picture_at(app.sheet, frame) else continue
+    is_new = picture.first_frame == frame
+    style = Style { color: if is_new { :green } else { :usual }, dim: not is_new }
+    canvas.put(left, heading_rows + row, marks.picture_text(picture, frame), style)
   }
 }
 

@@ -76,6 +76,10 @@ pub type Refusal =
   | no_hold
   | no_cycle
 
+pub fn Hold.refuse_if_pinned(self) {
+  if @is_pinned { fail Refusal.pinned(self) }
+}
+
 pub fn Lane.new(length: Frames) -> Lane { Lane { length, holds: [] } }
 
 proof fn holds_are_in_order(lane: Lane, i: Int, j: Int) {
@@ -178,7 +182,7 @@ pub fn Lane.clear(edit self, frame: Frames) {
 
   index = @find_hold(frame) else return
   if @holds[index].start == frame {
-    if @holds[index].is_pinned { fail Refusal.pinned(@holds[index]) }
+    @holds[index].refuse_if_pinned()
     _ = @holds.remove(index)
   } else {
     @holds[index].cut_at(frame)
@@ -193,7 +197,7 @@ pub fn Lane.expose(edit self, frame: Frames, drawing: Name) {
   if @start_of(index) > frame {
     @holds.insert(index, hold)
   } else if @holds[index].start == frame {
-    if @holds[index].is_pinned { fail Refusal.pinned(@holds[index]) }
+    @holds[index].refuse_if_pinned()
     @holds[index] = hold
   } else {
     @holds[index].cut_at(frame)
@@ -247,8 +251,21 @@ pub fn Lane.apply(edit self, move: Move) {
 
 fn Lane.hold_under(self, frame: Frames) -> Size { @find_hold(frame) else fail Refusal.no_hold }
 
-// The names of the drawings in this lane, including those in its cycles.
+// Whether a drawing is in this lane, or in one of its cycles.
+pub spec fn Lane.has_drawing(self, name: Text) -> Bool {
+  any hold in @holds {
+    match hold.content {
+      :drawing(held) => held == name
+      :cycle(pass) => pass.has_drawing(name)
+    }
+  }
+}
+
 pub fn Lane.add_drawings(self, edit names: Set<Text>) {
+  claim every name: Text {
+    names.has(name) == ((old names).has(name) or @has_drawing(name))
+  }
+
   for hold in @holds {
     match hold.content {
       :drawing(name) => _ = names.add(name)

@@ -50,9 +50,7 @@ pub fn Lane.shift(edit self, first: Size, last: Size, by: Nudge) {
 
   claim every i in 0..@holds.size { first - 1 <= i <= last + 1 or @holds[i] == (old @holds)[i] }
 
-  if @holds[first..=last].first_where(hold => hold.is_pinned) is some(pinned) {
-    fail Refusal.pinned(pinned)
-  }
+  for hold in @holds[first..=last] { hold.refuse_if_pinned() }
 
   var holds = copy @holds
   for i in first..last {

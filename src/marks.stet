@@ -1,5 +1,6 @@
-// The marks that an animator writes in a lane's column.
+// The marks that an animator writes in the sheet's columns.
 import ./lane { Lane }
+import ./tally { Picture }
 
 // A drawing's name starts its hold, and a line continues it. A cross starts a blank, and a diamond
 // marks a pinned pose.
@@ -29,4 +30,8 @@ fn exposure_text(lane: Lane, frame: Int, is_top_row: Bool) -> Text {
     some(name) => if is_start { name } else if is_top_row { "({name})" } else { "│" }
     none => if is_start { "×" } else { "·" }
   }
+}
+
+pub fn picture_text(picture: Picture, frame: Int) -> Text {
+  if picture.first_frame == frame { "{picture.number} new" } else { "{picture.number}" }
 }

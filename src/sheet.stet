@@ -1,5 +1,5 @@
 // An exposure sheet: the layers of one shot, each with its lane.
-import ./lane { Frames, Lane, Move, Name, Refusal, keeps_pins }
+import ./lane { Frames, Lane, Move, Name, keeps_pins }
 
 // Lanes are shared, so a copy of a sheet is cheap however many holds it has.
 pub data Layer { name: Name, lane: Frozen<Lane> }
@@ -61,10 +61,7 @@ pub fn Sheet.remove_layer(edit self, index: Size) {
     every hold in (old @layers)[index].lane.holds { not hold.is_pinned }
   }
 
-  if @layers[index].lane.holds.first_where(hold => hold.is_pinned) is some(pinned) {
-    fail Refusal.pinned(pinned)
-  }
-
+  for hold in @layers[index].lane.holds { hold.refuse_if_pinned() }
   if @layers.size == 1 { fail LayerRefusal.only_layer }
   _ = @layers.remove(index)
 }
@@ -85,12 +82,16 @@ pub fn Sheet.restack(edit self, index: Size, by: lane.Nudge) {
 }
 
 // The drawings that are up in a frame, from front to back.
-pub fn Sheet.picture_at(self, frame: Int) -> List<Str> {
-  @layers.filter_map(layer => layer.lane.drawing_at(frame))
+pub fn Sheet.picture_at(self, frame: Int) -> List<Text> {
+  @layers.filter_map(layer => layer.lane.drawing_at(frame).map(name => Text(name)))
 }
 
 // Each drawing that the shot needs, once.
 pub fn Sheet.drawings(self) -> Set<Text> {
+  claim every name: Text {
+    result.has(name) == any layer in @layers { layer.lane.has_drawing(name) }
+  }
+
   var names = Set<Text>()
   for layer in @layers { layer.lane.add_drawings(edit names) }
   names

@@ -1,3 +1,4 @@
+import ./lane { Refusal }
 import ./strips { sheet_of, strips_of }
 
 test "a move changes one lane" {

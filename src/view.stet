@@ -1,13 +1,16 @@
-// The screen: the sheet, with a line of keys below it.
+// The screen: the sheet, with its totals above it, and the cursor's details and the keys below.
 import extra/term_ui as ui
 import extra/tui { Style }
 import ./app { App }
 import ./grid
 import ./keys
+import ./wording
 
 // This runs again after every key, so it changes the state only inside a handler.
 pub fn show(edit app: App) {
+  ui.label(wording.totals(app.sheet, app.tally.value), style: Style { bold: true })
   ui.canvas((edit canvas) => grid.draw(edit canvas, app))
+  cursor_details(app)
   bottom_line(app)
   ui.on_event(event => {
     :key(key, mods) = event else return false
@@ -16,6 +19,14 @@ pub fn show(edit app: App) {
   })
 
   if ui.is_pressed(:char('q')) { ui.quit() }
+}
+
+fn cursor_details(app: App) {
+  ui.row(gap: 3, () => {
+    ui.label(wording.hold_at(app.sheet.layers[app.layer], app.frame))
+    picture = wording.picture_at(app.sheet, app.frame)
+    ui.label(picture, style: Style { color: :green }, align: :right, width: :fill)
+  })
 }
 
 fn bottom_line(app: App) {

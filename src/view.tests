@@ -1,11 +1,10 @@
 // A Session runs the view with no terminal.
 import ./sheet { Sheet }
-import ./wording
 
 // Returns the screen's lines after these keys are typed on a blank shot, with single spaces between
 // their words.
 fn screen_after(typed: Str) -> List<Text> {
-  var app = App.new(Sheet.new(48, "Layer 1")), session = ui.Session.new((80, 10))
+  var app = App.new(Sheet.new(48, "Layer 1")), session = ui.Session.new((80, 12))
   session.send_keys(typed)
   frame = session.render((edit provider) => with ui.View = edit provider { show(edit app) })
   frame.text().lines().map(line => line.words().list().join(" "))
@@ -51,4 +50,16 @@ test "the screen scrolls sideways to the cursor's layer" {
 test "a cycle has an arrow at the start of each pass" {
   expect shows("njnkvjjcg", ["1 ↻ A1", "2 ┊ A2", "3 ┊ │", "4 ↻ A1"])
   expect shows("nc", [wording.no_mark])
+}
+
+test "the totals and each frame's picture follow every change" {
+  expect shows("", ["48 frames · 0 drawings · 0 pictures"])
+  expect shows("najnjx", ["48 frames · 2 drawings · 2 pictures"])
+  expect shows("najnjx", ["1 × A1 1 new", "2 A2 │ 2 new", "3 × │ 1"])
+}
+
+test "the hold and the picture under the cursor are described" {
+  expect shows("najnp", ["Layer 2: A2 for 47 frames from 2, pinned A2 over A1"])
+  expect shows("njnvkc", ["Layer 1: a 2-frame cycle for 48 frames from 1 A1"])
+  expect shows("jnk", ["Layer 1: blank for 1 frame from 1"])
 }

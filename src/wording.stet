@@ -1,6 +1,7 @@
 // What the program says to the person who uses it.
 import ./lane { Refusal, max_cycle_depth }
-import ./sheet { LayerRefusal }
+import ./sheet { LayerRefusal, Sheet }
+import ./tally { Tally }
 
 pub const no_mark = "Press v on the first frame of the cycle, and then c on its last."
 
@@ -26,3 +27,27 @@ pub table layer_refusal(reason: LayerRefusal) -> Text {
   :already_in_front => "This layer is already in front."
   :already_at_back  => "This layer is already at the back."
 }
+
+pub fn totals(shot: Sheet, counted: Tally) -> Text {
+  [
+    shot.length.with_noun("frame", "frames"),
+    counted.drawings.size.with_noun("drawing", "drawings"),
+    counted.picture_count().with_noun("picture", "pictures"),
+  ].join(" · ")
+}
+
+// Describes the hold or the blank that a frame is part of.
+pub fn hold_at(layer: sheet.Layer, frame: Int) -> Text {
+  span = layer.lane.span_at(frame)
+  timing = "{span.frames().with_noun("frame", "frames")} from {span.start}"
+  hold =
+    layer.lane.holds[layer.lane.find_hold(frame) else return "{layer.name}: blank for {timing}"]
+  what = match hold.content {
+    :drawing(name) => name
+    :cycle(pass) => "a {pass.length}-frame cycle"
+  }
+
+  "{layer.name}: {what} for {timing}{if hold.is_pinned { ", pinned" } else { "" }}"
+}
+
+pub fn picture_at(shot: Sheet, frame: Int) -> Text { shot.picture_at(frame).join(" over ") }
