@@ -2,7 +2,7 @@
 //
 // It stores only its holds. The frames between them are its blanks, so a blank can appear, grow or
 // vanish without being an item of its own.
-part lane_cycles, lane_timing
+part lane_cycles, lane_promises, lane_timing
 
 // A frame's number or a count of frames. As on a paper sheet, the first frame is 1.
 pub type Frames = Size where it >= 1

@@ -1,0 +1,65 @@
+// What the rules about holds mean for the frames that an audience sees.
+part of lane
+
+// A hold's first frame shows its pose.
+proof fn opens_on_its_pose(lane: Lane, index: Int) {
+  require 0 <= index < lane.holds.size
+  claim lane.drawing_at(lane.holds[index].start) == some(lane.holds[index].content.pose())
+
+  if lane.holds[index].content is :cycle(pass) { opens_on_its_pose(pass, 0) }
+}
+
+// After any move that keeps the pins, each pinned frame shows the drawing that it did before.
+pub proof fn pinned_poses_are_on_time(was: Lane, now: Lane) {
+  require keeps_pins(was, now)
+  claim every hold in was.holds {
+    if hold.is_pinned { now.drawing_at(hold.start) == was.drawing_at(hold.start) }
+  }
+
+  prove every i in 0..was.holds.size {
+    was.drawing_at(was.holds[i].start) == some(was.holds[i].content.pose())
+  } by {
+    opens_on_its_pose(was, i)
+  }
+
+  prove every i in 0..now.holds.size {
+    now.drawing_at(now.holds[i].start) == some(now.holds[i].content.pose())
+  } by {
+    opens_on_its_pose(now, i)
+  }
+}
+
+// Every drawing in a lane is seen in some frame, however deep in cycles it is.
+pub proof fn every_drawing_is_seen(lane: Lane, name: Text) {
+  require lane.has_drawing(name)
+  claim any frame in 1..=lane.length { lane.drawing_at(frame) == some(name) }
+
+  prove lane.drawing_at(first_frame_of(lane, name)) == some(name)
+}
+
+spec fn first_frame_of(lane: Lane, name: Text) -> Int {
+  claim if lane.has_drawing(name) {
+    1 <= result <= lane.length and lane.drawing_at(result) == some(name)
+  }
+
+  index = lane.holds.find_where(hold => match hold.content {
+    :drawing(held) => held == name
+    :cycle(pass) => pass.has_drawing(name)
+  }) else return 0
+
+  hold = lane.holds[index]
+  match hold.content {
+    :drawing(_) => hold.start
+    :cycle(pass) => hold.start + first_frame_of(pass, name) - 1
+  }
+}
+
+// No frame shows a drawing that isn't counted as the lane's.
+pub proof fn every_frame_is_counted(lane: Lane, frame: Int, name: Text) {
+  require lane.drawing_at(frame) == some(name)
+  claim lane.has_drawing(name)
+
+  if lane.find_hold(frame) is some(i) and lane.holds[i].content is :cycle(pass) {
+    every_frame_is_counted(pass, lane.holds[i].frame_in(pass, frame), name)
+  }
+}
