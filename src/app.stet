@@ -1,5 +1,7 @@
 // The state of the editor, and what each command does to it. It knows nothing about the screen.
-import ./lane { Frames, Lane, Move, Nudge, Refusal }
+import unicode
+import ./lane { Frames, Lane, Move, Name, Nudge, Refusal }
+import ./names
 import ./sheet { LayerRefusal, Sheet }
 import ./tally { Tally }
 import ./wording
@@ -25,7 +27,21 @@ pub type Command =
   | remove_layer
   | restack(Nudge)
   | mark
+  | ask(Question)
+  | answer(Text)
   | cancel
+
+pub table Question | prompt: Str {
+  drawing          | "Drawing:"
+  layer_name       | "Layer's name:"
+  shot_length      | "Frames in the shot:"
+}
+
+// A command that couldn't be understood.
+table Mistake | message: Str {
+  no_mark     | "Press v on the first frame of the cycle, and then c on its last."
+  bad_length  | "The length has to be a whole number of frames, and at least 1."
+}
 
 pub type App {
   pub readonly sheet: Sheet,
@@ -35,11 +51,12 @@ pub type App {
   pub readonly frame: Frames = 1,
   // The frames from here to the cursor are selected.
   pub readonly mark: Frames? = none,
+  pub readonly question: Question? = none,
+  // The answer so far.
+  pub typed: Text = "",
   // Why the last command was refused.
   pub readonly refusal: Text? = none,
 }
-
-type NoMark {}
 
 pub fn App.new(take opened: Sheet) -> App {
   App { tally: Frozen.of(Tally.new(opened)), sheet: opened }
@@ -60,7 +77,7 @@ pub fn App.run(edit self, command: Command) {
   @try_command(command) catch e {
     @refusal = match e {
       Refusal(reason) => wording.refusal(reason)
-      NoMark(_) => wording.no_mark
+      Mistake(mistake) => mistake.message
       LayerRefusal(reason) => wording.layer_refusal(reason)
     }
   }
@@ -76,7 +93,7 @@ fn App.try_command(edit self, command: Command) {
     :previous_hold => @go_to(@lane().span_at(max(@frame - 1, 1)).start)
     :next_hold => @go_to(@lane().span_at(@frame).end)
     :step_layer(by) => @go_to_layer(@layer + by)
-    :new_drawing => @apply(:expose(@frame, @unused_name()))
+    :new_drawing => @apply(:expose(@frame, names.new_drawing(@lane(), @frame, @tally.drawings)))
     :clear => @apply(:clear(@frame))
     :toggle_pin => @apply(:toggle_pin(@frame))
     :shift(by) => @shift(by)
@@ -85,7 +102,7 @@ fn App.try_command(edit self, command: Command) {
     :nest => @nest()
     :unnest => @apply(:unnest(@frame))
     :add_layer => {
-      @sheet.add_layer(@layer, "Layer {@sheet.layers.size + 1}")
+      @sheet.add_layer(@layer, names.new_layer(@sheet))
       @go_to_layer(@layer)
     }
     :remove_layer => {
@@ -97,7 +114,9 @@ fn App.try_command(edit self, command: Command) {
       @layer += by
     }
     :mark => @mark = if @mark is none { @frame } else { none }
-    :cancel => @mark = none
+    :ask(question) => (@question, @typed) = (question, "")
+    :answer(typed) => @answer(unicode.trim(typed))
+    :cancel => if @question is none { @mark = none } else { @question = none }
   }
 }
 
@@ -122,10 +141,26 @@ fn App.resize(edit self, by: Nudge) {
 }
 
 fn App.nest(edit self) {
-  if @mark is none { fail NoMark {} }
+  if @mark is none { fail Mistake.no_mark }
   (from, to) = @selection()
   @apply(:nest(from, to))
   @mark = none
+}
+
+// An empty answer withdraws the question.
+fn App.answer(edit self, typed: Str) {
+  question = @question.take() else return
+  name = Name.of(typed) else return
+  match question {
+    :drawing => @apply(:expose(@frame, names.as_spelled(name, @tally.drawings)))
+    :layer_name => @sheet.rename_layer(@layer, name)
+    :shot_length => {
+      number = typed.to_int() else fail Mistake.bad_length
+      @sheet.set_length(Frames.of(number) else fail Mistake.bad_length)
+      @go_to(@frame)
+      @mark = none
+    }
+  }
 }
 
 // The cursor stops at the ends of the shot.
@@ -135,10 +170,4 @@ fn App.go_to(edit self, frame: Int) { @frame = frame.clamp(1, @sheet.length) }
 fn App.go_to_layer(edit self, index: Int) {
   @layer = index.clamp(0, @sheet.layers.size - 1)
   @mark = none
-}
-
-fn App.unused_name(self) -> Text {
-  var number = 1
-  while @tally.drawings.has("A{number}") { number += 1 }
-  "A{number}"
 }

@@ -13,6 +13,9 @@ pub table command_for(key: Key, mods: Mods) -> Command? {
   :char(']')               | :plain => :next_hold
   :left or :char('h')      | :plain => :step_layer(-1)
   :right or :char('l')     | :plain => :step_layer(1)
+  :enter                   | :plain => :ask(:drawing)
+  :char('r')               | :plain => :ask(:layer_name)
+  :char('L')               | :plain => :ask(:shot_length)
   :char('n')               | :plain => :new_drawing
   :delete or :char('x')    | :plain => :clear
   :char('p')               | :plain => :toggle_pin

@@ -54,7 +54,7 @@ pub type Lane { pub readonly length: Frames, pub readonly holds: List<Hold> }
   claim every method {
     if fails { self == old self }
   }
-  claim every method { @length == old @length }
+  claim every method except [set_length] { @length == old @length }
 
 pub spec fn keeps_pins(was: Lane, now: Lane) -> Bool {
   every hold in was.holds {

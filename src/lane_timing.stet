@@ -109,3 +109,20 @@ pub fn Lane.fill(edit self, index: Size) {
 
   @holds[index].frames = @start_of(index + 1) - @holds[index].start
 }
+
+// Changes the length of the lane. A hold that lasted to the old end lasts to the new one.
+pub fn Lane.set_length(edit self, length: Frames) {
+  claim is_retiming(old @holds, @holds)
+  claim if succeeds { @length == length }
+  claim if length >= old @length { succeeds }
+
+  if @holds.last() is some(last) and last.end() > min(@length, length) {
+    prove every i in 0..@holds.size - 1 { @holds[i].end() <= last.start } by {
+      holds_are_in_order(self, i, @holds.size - 1)
+    }
+
+    @holds[@holds.size - 1].frames = last.retimed(last.start, length + 1, length).frames
+  }
+
+  @length = length
+}

@@ -41,6 +41,31 @@ pub fn Sheet.apply(edit self, index: Size, move: Move) {
   @layers[index].lane = Frozen.of(changed)
 }
 
+// Changes the length of the shot, if every lane allows it.
+pub fn Sheet.set_length(edit self, length: Frames) {
+  claim if succeeds { @length == length }
+  claim @layers.size == old @layers.size
+  claim every i in 0..@layers.size {
+    keeps_pins((old @layers)[i].lane.value, @layers[i].lane.value)
+  }
+
+  @layers = @layers.map(layer => {
+    var changed = copy layer.lane.value
+    changed.set_length(length)
+    Layer { ..layer, lane: Frozen.of(changed) }
+  })
+
+  @length = length
+}
+
+pub fn Sheet.rename_layer(edit self, index: Size, name: Name) {
+  require index < @layers.size
+
+  claim @layers.map(layer => layer.lane) == (old @layers).map(layer => layer.lane)
+
+  @layers[index].name = name
+}
+
 // Adds a blank layer in front of the one at this index.
 pub fn Sheet.add_layer(edit self, index: Size, name: Name) {
   require index <= @layers.size

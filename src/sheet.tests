@@ -24,3 +24,18 @@ test "a layer can be removed, unless it has a pin or is the only one" {
   expect sheet.remove_layer(0) fails LayerRefusal.only_layer
   expect strips_of(sheet) == [".b"]
 }
+
+fn with_length(strips: [Str], length: Frames) -> List<Text> {
+  var sheet = sheet_of(strips)
+  sheet.set_length(length)
+  strips_of(sheet)
+}
+
+test "whatever lasted to the end of the shot stretches or shrinks with it" {
+  expect with_length(["aB--", "c--.", "...."], 6) == ["aB----", "c--...", "......"]
+  expect with_length(["aB--", "c--.", "d..."], 2) == ["aB", "c-", "d."]
+}
+
+test "a shot can't end before a drawing has been seen" {
+  expect with_length(["a---", "..b."], 2) fails Refusal.squeezed(_)
+}

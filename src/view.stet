@@ -1,7 +1,7 @@
 // The screen: the sheet, with its totals above it, and the cursor's details and the keys below.
 import extra/term_ui as ui
 import extra/tui { Style }
-import ./app { App }
+import ./app { App, Question }
 import ./grid
 import ./keys
 import ./wording
@@ -11,6 +11,22 @@ pub fn show(edit app: App) {
   ui.label(wording.totals(app.sheet, app.tally.value), style: Style { bold: true })
   ui.canvas((edit canvas) => grid.draw(edit canvas, app))
   cursor_details(app)
+  match app.question {
+    some(question) => ask(edit app, question)
+    none => take_commands(edit app)
+  }
+}
+
+fn ask(edit app: App, question: Question) {
+  ui.row(gap: 1, () => {
+    ui.label(question.prompt, style: Style { bold: true })
+    if ui.text_input("answer", edit app.typed) { app.run(:answer(app.typed)) }
+  })
+
+  if ui.is_pressed(:escape) { app.run(:cancel) }
+}
+
+fn take_commands(edit app: App) {
   bottom_line(app)
   ui.on_event(event => {
     :key(key, mods) = event else return false

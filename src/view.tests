@@ -39,8 +39,8 @@ test "a pinned pose has a diamond, and refuses to move" {
 test "Shift and an arrow move a hold" { expect shows("njn\x1b[1;2B", ["1 A1", "2 │", "3 A2"]) }
 
 test "layers are shown from front to back" {
-  expect shows("nan", ["front back", "Frame Layer 2 Layer 1", "1 A2 A1"])
-  expect shows("nan>", ["front back", "Frame Layer 1 Layer 2", "1 A1 A2"])
+  expect shows("nan", ["front back", "Frame Layer 2 Layer 1", "1 B1 A1"])
+  expect shows("nan>", ["front back", "Frame Layer 1 Layer 2", "1 A1 B1"])
 }
 
 test "the screen scrolls sideways to the cursor's layer" {
@@ -49,17 +49,34 @@ test "the screen scrolls sideways to the cursor's layer" {
 
 test "a cycle has an arrow at the start of each pass" {
   expect shows("njnkvjjcg", ["1 ↻ A1", "2 ┊ A2", "3 ┊ │", "4 ↻ A1"])
-  expect shows("nc", [wording.no_mark])
+  expect shows("nc", ["Press v on the first frame of the cycle,"])
 }
 
 test "the totals and each frame's picture follow every change" {
   expect shows("", ["48 frames · 0 drawings · 0 pictures"])
   expect shows("najnjx", ["48 frames · 2 drawings · 2 pictures"])
-  expect shows("najnjx", ["1 × A1 1 new", "2 A2 │ 2 new", "3 × │ 1"])
+  expect shows("najnjx", ["1 × A1 1 new", "2 B1 │ 2 new", "3 × │ 1"])
 }
 
 test "the hold and the picture under the cursor are described" {
-  expect shows("najnp", ["Layer 2: A2 for 47 frames from 2, pinned A2 over A1"])
+  expect shows("najnp", ["Layer 2: B1 for 47 frames from 2, pinned B1 over A1"])
   expect shows("njnvkc", ["Layer 1: a 2-frame cycle for 48 frames from 1 A1"])
   expect shows("jnk", ["Layer 1: blank for 1 frame from 1"])
+}
+
+test "a typed name reuses a drawing, whatever its case" {
+  expect shows("njnj\r a1 \r", ["1 A1 1 new", "2 A2 2 new", "3 A1 1"])
+  expect shows("\rjq x\r", ["1 jq x"])
+}
+
+test "a question starts empty, and Esc or an empty answer withdraws it" {
+  expect shows("rSky\rrSe", ["Layer's name: Se"]) and shows("rSky\r", ["Frame Sky"])
+  expect shows("rSky\x1b", ["Frame Layer 1"]) and shows("rSky\x1b", ["n new"])
+  expect shows("r \rn", ["Frame Layer 1", "1 A1"])
+}
+
+test "the shot's length is typed, and the cursor stays inside it" {
+  expect shows("nGL2\rn", ["1 A1", "2 A2"]) and shows("nGL2\r", ["2 frames"])
+  length = each("0", "-1", "two", "1.5", "9223372036854775807", "99999999999999999999")
+  expect shows("L{length}\r", ["The length has to be"])
 }

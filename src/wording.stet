@@ -3,8 +3,6 @@ import ./lane { Refusal, max_cycle_depth }
 import ./sheet { LayerRefusal, Sheet }
 import ./tally { Tally }
 
-pub const no_mark = "Press v on the first frame of the cycle, and then c on its last."
-
 pub fn refusal(reason: Refusal) -> Text {
   match reason {
     :pinned(hold) => "Refused: {hold.content.pose()} is pinned to frame {hold.start}."
