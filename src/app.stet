@@ -26,6 +26,8 @@ pub type Command =
   | add_layer
   | remove_layer
   | restack(Nudge)
+  | undo
+  | redo
   | mark
   | ask(Question)
   | answer(Text)
@@ -37,10 +39,12 @@ pub table Question | prompt: Str {
   shot_length      | "Frames in the shot:"
 }
 
-// A command that couldn't be understood.
-table Mistake | message: Str {
-  no_mark     | "Press v on the first frame of the cycle, and then c on its last."
-  bad_length  | "The length has to be a whole number of frames, and at least 1."
+// A command that makes no sense as it was given.
+table Mistake     | message: Str {
+  no_mark         | "Press v on the first frame of the cycle, and then c on its last."
+  nothing_to_undo | "There's nothing to undo."
+  nothing_to_redo | "There's nothing to redo."
+  bad_length      | "The length has to be a whole number of frames, and at least 1."
 }
 
 pub type App {
@@ -56,7 +60,12 @@ pub type App {
   pub typed: Text = "",
   // Why the last command was refused.
   pub readonly refusal: Text? = none,
+  undoable: List<Version> = [],
+  redoable: List<Version> = [],
 }
+
+// A sheet, and where the cursor was on it.
+type Version { sheet: Frozen<Sheet>, layer: Size, frame: Frames }
 
 pub fn App.new(take opened: Sheet) -> App {
   App { tally: Frozen.of(Tally.new(opened)), sheet: opened }
@@ -72,7 +81,7 @@ pub fn App.selection(self) -> (Frames, Frames) {
 }
 
 pub fn App.run(edit self, command: Command) {
-  before = @sheet
+  before = @version()
   @refusal = none
   @try_command(command) catch e {
     @refusal = match e {
@@ -82,7 +91,23 @@ pub fn App.run(edit self, command: Command) {
     }
   }
 
-  if @sheet != before { @tally = Frozen.of(Tally.new(@sheet)) }
+  if @sheet == before.sheet.value { return }
+  @tally = Frozen.of(Tally.new(@sheet))
+  if command is not :undo | :redo {
+    @undoable.push(before)
+    @redoable.clear()
+  }
+}
+
+fn App.version(self) -> Version {
+  Version { sheet: Frozen.of(@sheet), layer: @layer, frame: @frame }
+}
+
+// Returns the version that it replaces.
+fn App.restore(edit self, version: Version) -> Version {
+  current = @version()
+  (@sheet, @layer, @frame, @mark) = (version.sheet.value, version.layer, version.frame, none)
+  current
 }
 
 fn App.try_command(edit self, command: Command) {
@@ -112,6 +137,14 @@ fn App.try_command(edit self, command: Command) {
     :restack(by) => {
       @sheet.restack(@layer, by)
       @layer += by
+    }
+    :undo => {
+      earlier = @undoable.pop() else fail Mistake.nothing_to_undo
+      @redoable.push(@restore(earlier))
+    }
+    :redo => {
+      later = @redoable.pop() else fail Mistake.nothing_to_redo
+      @undoable.push(@restore(later))
     }
     :mark => @mark = if @mark is none { @frame } else { none }
     :ask(question) => (@question, @typed) = (question, "")

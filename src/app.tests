@@ -37,3 +37,18 @@ test "removing the back layer leaves the cursor on the one before it" {
   app = after("a-", [:add_layer, :step_layer(1), :remove_layer])
   expect strips_of(app.sheet) == [".."] and app.layer == 0
 }
+
+test "undo takes back each change, with the cursor, and redo makes it again" {
+  changes: List<Command> = [:step(2), :shift(1), :step(-9), :add_layer, :new_drawing]
+  undone = after("a-b-.", changes + List.filled(3, Command.undo))
+  expect strips_of(undone.sheet) == ["a-b-."] and undone.frame == 3
+  expect undone.tally.drawings.size == 2
+
+  redone = after("a-b-.", changes + List.filled(3, Command.undo) + List.filled(3, Command.redo))
+  expect redone.sheet == after("a-b-.", changes).sheet and redone.tally.drawings.size == 3
+}
+
+test "a refused move isn't undone, and a new change ends what can be redone" {
+  expect after("aB", [:resize(1), :undo]).refusal == "There's nothing to undo."
+  expect after("a.", [:fill, :undo, :clear, :redo]).refusal == "There's nothing to redo."
+}

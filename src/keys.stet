@@ -34,6 +34,8 @@ pub table command_for(key: Key, mods: Mods) -> Command? {
   :char('>')               | :plain => :restack(1)
   :left                    | :shift => :restack(-1)
   :right                   | :shift => :restack(1)
+  :char('u')               | :plain => :undo
+  :char('U')               | :plain => :redo
   :char('v')               | :plain => :mark
   :escape                  | :plain => :cancel
   _                        | _      => none
