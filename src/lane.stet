@@ -4,6 +4,8 @@
 // vanish without being an item of its own.
 part lane_cycles, lane_promises, lane_timing
 
+import json { Json }
+
 // A frame's number or a count of frames. As on a paper sheet, the first frame is 1.
 pub type Frames = Size where it >= 1
 
@@ -55,6 +57,8 @@ pub type Lane { pub readonly length: Frames, pub readonly holds: List<Hold> }
     if fails { self == old self }
   }
   claim every method except [set_length] { @length == old @length }
+
+pub Lane is Json
 
 pub spec fn keeps_pins(was: Lane, now: Lane) -> Bool {
   every hold in was.holds {

@@ -1,26 +1,71 @@
-// lanes
+// lanes FILE
 //
-// Edits an animation's exposure sheet on the terminal.
+// Edits an animation's exposure sheet on the terminal, and saves it in FILE as it changes.
 import cli
 import io
+import json
 import screen_io { ScreenIo }
 import terminal
 import extra/term_ui as ui
 import ./app { App, frames_per_second }
 import ./sheet { Sheet }
+import ./sheet_file { SheetFile }
 import ./view
 
-// Edits an exposure sheet.
-data Options is cli.Cli {}
+// Edits the exposure sheet in FILE, or starts one there.
+data Options { file: cli.File }
+
+Options is cli.Cli { file as "FILE" }
 
 // How long the program has to finish after a signal such as SIGTERM.
 const time_to_stop = 5s
+const save_interval = 250ms
+
+type Failure { message: LogLine }
+
+// `kept` is the last sheet that needs no saving, so a new file is only made once there's a change.
+type Editor { app: App, file: SheetFile, kept: Sheet, save_error: Text? = none }
+
+fn open(path: Path) -> Editor {
+  {
+    file = SheetFile.open(path)
+    opened = file.contents() else Sheet.new(2 * frames_per_second, "Layer 1")
+    Editor { app: App.new(opened), file, kept: opened }
+  } catch e {
+    fail Failure {
+      message: match e {
+        io.Error(problem) => "can't read the sheet: {problem}"
+        json.Error(problem) => "that file doesn't hold a valid sheet: {problem}"
+      },
+    }
+  }
+}
+
+fn Editor.has_changes(self) -> Bool { @app.sheet != @kept }
+
+fn Editor.save_changes(edit self) {
+  if not @has_changes() { return }
+  @file.save(@app.sheet)
+  @kept = @app.sheet
+}
+
+// Editing goes on after a save fails, and the save is tried again.
+fn autosave(edit editor: Editor) {
+  if not editor.has_changes() { return }
+  if editor.save_error is some(problem) { view.warning("Not saved: {problem}") }
+  if ui.every("save", save_interval) {
+    editor.save_error = none
+    editor.save_changes() catch e { editor.save_error = "{e}" }
+  }
+}
 
 // Takes over the terminal, runs the view until it ends, and then puts the terminal back.
-fn run_on_screen(edit app: App) -> ui.Ending {
+fn run_on_screen(edit editor: Editor) -> ui.Ending {
   (ending, received) = terminal.full_screen(time_to_stop, screen => with ScreenIo = screen.io() {
-    ui.run(edit app, (edit draft, edit provider) => with ui.View = edit provider {
-      view.show(edit draft)
+    options = ui.Options { uses_mouse: false, uses_alt: false }
+    ui.run(edit editor, options, (edit draft, edit provider) => with ui.View = edit provider {
+      view.show(edit draft.app)
+      autosave(edit draft)
     })
   })
 
@@ -29,15 +74,27 @@ fn run_on_screen(edit app: App) -> ui.Ending {
   ending
 }
 
-fn main() -> u8 {
-  _ = cli.read<Options>("lanes") catch e { return cli.report(e) }
-  var app = App.new(Sheet.new(2 * frames_per_second, "Layer 1"))
-  ending = run_on_screen(edit app) catch e {
-    return io.report(1, "lanes: can't use the terminal: {e}")
+fn save_or_print(edit editor: Editor) {
+  editor.save_changes() catch e {
+    Console.print(sheet_file.to_json(editor.app.sheet))
+    fail Failure { message: "can't save the sheet, so its file's text is printed above: {e}" }
+  }
+}
+
+fn edit_sheet(take editor: Editor) -> u8 {
+  ending = run_on_screen(edit editor) catch e {
+    save_or_print(edit editor)
+    fail Failure { message: "can't use the terminal: {e}" }
   }
 
+  save_or_print(edit editor)
   match ending {
     :quit => 0
     :interrupted => 130  // as a shell reports Ctrl-C
   }
+}
+
+fn main() -> u8 {
+  options = cli.read<Options>("lanes") catch e { return cli.report(e) }
+  edit_sheet(open(options.file.path())) catch failure { io.report(1, "lanes: {failure.message}") }
 }

@@ -1,35 +1,101 @@
-// These tests run the real main on a fake terminal. Time is simulated, so waiting takes no time.
+// These tests run the real main on a fake terminal and disk. Time is simulated, so waiting takes no
+// time.
 import sockets { FakeSignals }
-import system { FakeEnv, FakeLog, FakeStdin, FakeStdout }
+import system { FakeDisk, FakeEnv, FakeLog, FakeStdin, FakeStdout }
 import unix { FakeTerminal }
+import ./lane { max_cycle_depth }
+import ./strips { strips_of }
 
-with Env = FakeEnv.new(),
+with Env = FakeEnv { vars: Map(), arguments: ["shot.json"] },
+  Fs, Disk = FakeDisk.new(),
   Log = FakeLog.new(),
   Signals = FakeSignals.new(),
   Stdin = FakeStdin { input: [], stays_open: true },
   Stdout, Console = FakeStdout.new(),
   Terminal = FakeTerminal.new()
 
-test "q quits, and the terminal is put back" {
-  // If the q were lost, the program would rightly keep running.
+fn saved_strips() -> List<Text> { strips_of(open("shot.json").kept) }
+
+// If keys were lost, the program would rightly keep running, so these runs have no faults.
+fn run_typing(typed: Str) -> u8 {
   run_as_written()
-  Stdin.after(1s, "n")
+  Stdin.after(1s, typed)
+  main()
+}
+
+test "q quits, the terminal is put back, and the next run carries on" {
+  expect run_typing("L5\r\ra\rj\rb\rvkcpq") == 0 and Terminal.mode is :normal
+  expect saved_strips() == ["Ababa"]
+  expect run_typing("Gxq") == 0 and saved_strips() == ["Abab."]
+}
+
+test "no file is made until something changes" {
+  expect run_typing("jjq") == 0 and not Fs.files.has("shot.json")
+}
+
+test "Ctrl-C isn't a success, but the work is saved" {
+  expect run_typing("L2\r\ra\r\x03") == 130 and saved_strips() == ["a-"]
+}
+
+test "after SIGTERM, the terminal is put back and the work is saved" {
+  Signals.after(1100ms, :term)
+  _ = run_typing("L2\r\ra\r")
+  expect Terminal.mode is :normal and Signals.exit_signal == :term and saved_strips() == ["a-"]
+}
+
+test "the deepest cycle is saved and read back" {
+  expect run_typing("L2\r\ra\r{"vc".repeat(max_cycle_depth + 1)}q") == 0
+  expect saved_strips() == ["aa"]
+}
+
+test "a sheet that can't be saved is printed at the end" {
+  Fs.free_bytes = 0
   Stdin.after(2s, "q")
-  expect main() == 0 and Terminal.mode is :normal
-  expect Stdout.out.contains("A1")
+  expect run_typing("n") == 1
+  expect Stdout.out.contains("Not saved") and Stdout.out.contains(`"drawing": "A1"`)
 }
 
-test "Ctrl-C isn't a success" {
-  run_as_written()
-  Stdin.after(1s, "\x03")
-  expect main() == 130
+fn file_with(holds: Str, lane_length: Int = 4) -> Text {
+  `{"length":4,"layers":[{"name":"x","lane":{"length":`
+    + "{lane_length}"
+    + `,"holds":[`
+    + holds
+    + "]}}]}"
 }
 
-test "the terminal is put back after SIGTERM" {
-  run_as_written()  // If the signal were lost, the program would rightly keep running.
-  Signals.after(1s, :term)
-  _ = main()
-  expect Terminal.mode is :normal and Signals.exit_signal == :term
+fn hold(start: Int, frames: Int, content: Str = `{"drawing":"a"}`) -> Text {
+  "\{\"start\":{start},\"frames\":{frames},\"content\":{content}}"
+}
+
+fn cycle(length: Int, holds: Str) -> Text {
+  "\{\"cycle\":\{\"length\":{length},\"holds\":[{holds}]}}"
+}
+
+test "a file can be written by hand" {
+  Fs.files["shot.json"] = file_with(hold(2, 3, cycle(2, hold(1, 1)))).into_bytes()
+  expect saved_strips() == [".a.a"]
+}
+
+test "a file that breaks a rule is refused, and left alone" {
+  contents = each(
+    Text("shopping list"),
+    `{"length":4,"layers":[]}`,
+    file_with("", lane_length: 3),
+    file_with(hold(1, 0)),
+    file_with(hold(2, 4)),
+    file_with(hold(1, Int.max_value())),
+    file_with("{hold(1, 2)},{hold(2, 1)}"),
+    file_with("{hold(3, 1)},{hold(1, 1)}"),
+    file_with(hold(1, 1, `{"drawing":""}`)),
+    file_with(hold(1, 1, cycle(2, hold(1, 1)))),
+    file_with(hold(1, 4, cycle(2, ""))),
+    file_with(hold(1, 4, cycle(2, hold(2, 1)))),
+    file_with(hold(1, 4, cycle(2, hold(1, 3)))),
+  )
+
+  Fs.files["shot.json"] = copy contents.bytes
+  expect run_typing("nq") == 1 and Fs.files["shot.json"] == contents
+  expect Log.lines.any(line => line.contains("doesn't hold a valid sheet"))
 }
 
 test "it says so if there's no terminal" {

@@ -1,4 +1,5 @@
 // An exposure sheet: the layers of one shot, each with its lane.
+import json { Json }
 import ./lane { Frames, Lane, Move, Name, keeps_pins }
 
 // Lanes are shared, so a copy of a sheet is cheap however many holds it has.
@@ -15,6 +16,8 @@ pub type Sheet { pub readonly length: Frames, pub readonly layers: List<Layer> }
   claim every method {
     if fails { self == old self }
   }
+
+pub Sheet is Json { is_saved = true }
 
 pub type LayerRefusal = only_layer | already_in_front | already_at_back
 

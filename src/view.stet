@@ -47,7 +47,9 @@ fn cursor_details(app: App) {
 
 fn bottom_line(app: App) {
   match app.refusal {
-    some(reason) => ui.text(reason, style: Style { color: :red, bold: true })
+    some(reason) => warning(reason)
     none => ui.label(keys.hints, style: Style { dim: true })
   }
 }
+
+pub fn warning(message: Str) { ui.text(message, style: Style { color: :red, bold: true }) }
