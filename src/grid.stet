@@ -2,7 +2,7 @@
 import extra/tui { Frame, Style }
 import ./app { App }
 import ./lane { Lane }
-import ./marks
+import ./marks { fitted }
 
 const heading_rows = 2
 const lane_width = 12
@@ -99,9 +99,4 @@ fn cell_style(shown: Lane, frame: Int) -> Style {
   if marks.is_pinned_at(shown, frame) { return Style { color: :yellow, bold: true } }
   is_in_cycle = shown.find_hold(frame) is some(i) and shown.holds[i].content is :cycle(_)
   Style { color: if is_in_cycle { :cyan } else { :usual }, dim: shown.drawing_at(frame) is none }
-}
-
-fn fitted(text: Str, width: Size) -> Text {
-  shown = tui.truncate(text, width)
-  shown + " ".repeat(width - tui.display_width(shown))
 }

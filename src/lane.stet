@@ -163,6 +163,34 @@ pub fn Lane.span_at(self, frame: Int) -> Span {
   Span { start: if index == 0 { 1 } else { @holds[index - 1].end() }, end: @start_of(index) }
 }
 
+// The lane's holds and blanks, in order.
+pub fn Lane.spans(self) -> List<Span> {
+  // They add up to exactly the lane's length.
+  claim result.sum(span => span.end - span.start) == @length
+  claim every span in result { span.start < span.end }
+
+  // A span that has any frame of a hold is that whole hold.
+  claim every span in result {
+    every hold in @holds {
+      if hold.start < span.end and span.start < hold.end() {
+        span.start == hold.start and span.end == hold.end()
+      }
+    }
+  }
+
+  var spans = List<Span>(), frame = 1
+  while frame <= @length {
+    invariant spans.sum(span => span.end - span.start) == frame - 1 and 1 <= frame <= @length + 1
+    invariant frame > @length or @span_at(frame).start == frame
+
+    span = @span_at(frame)
+    spans.push(span)
+    frame = span.end
+  }
+
+  spans
+}
+
 // Like `span_at`, but inside a cycle it returns the frames of just one drawing or blank.
 pub fn Lane.exposure_at(self, frame: Int) -> Span {
   hold = @holds[@find_hold(frame) else return @span_at(frame)]

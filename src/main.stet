@@ -1,4 +1,4 @@
-// lanes FILE
+// lanes [--print] FILE
 //
 // Edits an animation's exposure sheet on the terminal, and saves it in FILE as it changes.
 import cli
@@ -8,12 +8,16 @@ import screen_io { ScreenIo }
 import terminal
 import extra/term_ui as ui
 import ./app { App, frames_per_second }
+import ./printout
 import ./sheet { Sheet }
 import ./sheet_file { SheetFile }
 import ./view
 
 // Edits the exposure sheet in FILE, or starts one there.
-data Options { file: cli.File }
+data Options {
+  file: cli.File,
+  print: Bool,  // print the sheet and its counts, without editing it
+}
 
 Options is cli.Cli { file as "FILE" }
 
@@ -26,11 +30,10 @@ type Failure { message: LogLine }
 // `kept` is the last sheet that needs no saving, so a new file is only made once there's a change.
 type Editor { app: App, file: SheetFile, kept: Sheet, save_error: Text? = none }
 
-fn open(path: Path) -> Editor {
+fn open(path: Path) -> (SheetFile, Sheet?) {
   {
     file = SheetFile.open(path)
-    opened = file.contents() else Sheet.new(2 * frames_per_second, "Layer 1")
-    Editor { app: App.new(opened), file, kept: opened }
+    (file, file.contents())
   } catch e {
     fail Failure {
       message: match e {
@@ -81,20 +84,38 @@ fn save_or_print(edit editor: Editor) {
   }
 }
 
-fn edit_sheet(take editor: Editor) -> u8 {
+fn print_sheet(shot: Sheet) {
+  io.with_stdout(add => printout.write(shot, line => add("{line}\n"))) catch e {
+    if e.reason is not :closed { fail Failure { message: "can't print the sheet: {e}" } }
+  }
+}
+
+fn edit_sheet(file: SheetFile, opened: Sheet) -> u8 {
+  var editor = Editor { app: App.new(opened), file, kept: opened }
   ending = run_on_screen(edit editor) catch e {
     save_or_print(edit editor)
     fail Failure { message: "can't use the terminal: {e}" }
   }
 
   save_or_print(edit editor)
+  if editor.app.prints_on_exit { print_sheet(editor.app.sheet) }
   match ending {
     :quit => 0
     :interrupted => 130  // as a shell reports Ctrl-C
   }
 }
 
+fn run(options: Options) -> u8 {
+  (file, saved) = open(options.file.path())
+  if options.print {
+    print_sheet(saved else fail Failure { message: "can't print the sheet: there's no such file" })
+    return 0
+  }
+
+  edit_sheet(file, saved else Sheet.new(2 * frames_per_second, "Layer 1"))
+}
+
 fn main() -> u8 {
   options = cli.read<Options>("lanes") catch e { return cli.report(e) }
-  edit_sheet(open(options.file.path())) catch failure { io.report(1, "lanes: {failure.message}") }
+  run(options) catch failure { io.report(1, "lanes: {failure.message}") }
 }

@@ -14,7 +14,7 @@ with Env = FakeEnv { vars: Map(), arguments: ["shot.json"] },
   Stdout, Console = FakeStdout.new(),
   Terminal = FakeTerminal.new()
 
-fn saved_strips() -> List<Text> { strips_of(open("shot.json").kept) }
+fn saved_strips() -> List<Text> { strips_of(open("shot.json").1 else return []) }
 
 // If keys were lost, the program would rightly keep running, so these runs have no faults.
 fn run_typing(typed: Str) -> u8 {
@@ -101,4 +101,18 @@ test "a file that breaks a rule is refused, and left alone" {
 test "it says so if there's no terminal" {
   Terminal.attached = false
   expect main() == 1 and Log.lines.any(line => line.contains("can't use the terminal"))
+}
+
+test "P saves, quits and prints the sheet" {
+  expect run_typing("L2\r\ra\rP") == 0 and saved_strips() == ["a-"]
+  expect Stdout.out.ends_with("Layer 1: a 2 = 2\n\nDrawings: a\n")
+}
+
+test "--print needs no terminal, but does need the file" {
+  run_as_written()
+  Terminal.attached = false
+  Env.arguments = ["--print", "shot.json"]
+  expect main() == 1 and Log.lines.any(line => line.contains("no such file"))
+  Fs.files["shot.json"] = file_with(hold(1, 3)).into_bytes()
+  expect main() == 0 and Stdout.out.starts_with("4 frames · 1 drawing · 1 picture\n")
 }

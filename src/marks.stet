@@ -1,6 +1,10 @@
 // The marks that an animator writes in the sheet's columns.
+import extra/tui
 import ./lane { Lane }
 import ./tally { Picture }
+
+// The columns that a pin's or a cycle's mark takes, with the space after it.
+pub const mark_width = 2
 
 // A drawing's name starts its hold, and a line continues it. A cross starts a blank, and a diamond
 // marks a pinned pose.
@@ -34,4 +38,10 @@ fn exposure_text(lane: Lane, frame: Int, is_top_row: Bool) -> Text {
 
 pub fn picture_text(picture: Picture, frame: Int) -> Text {
   if picture.first_frame == frame { "{picture.number} new" } else { "{picture.number}" }
+}
+
+// Pads or cuts the text to fill exactly this many columns.
+pub fn fitted(text: Str, width: Size) -> Text {
+  shown = tui.truncate(text, width)
+  shown + " ".repeat(width - tui.display_width(shown))
 }

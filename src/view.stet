@@ -35,6 +35,10 @@ fn take_commands(edit app: App) {
   })
 
   if ui.is_pressed(:char('q')) { ui.quit() }
+  if ui.is_pressed(:char('P')) {
+    app.prints_on_exit = true
+    ui.quit()
+  }
 }
 
 fn cursor_details(app: App) {
