@@ -60,6 +60,7 @@ pub type App {
   pub typed: Text = "",
   // Why the last command was refused.
   pub readonly refusal: Text? = none,
+  pub shows_help: Bool = false,
   pub prints_on_exit: Bool = false,
   undoable: List<Version> = [],
   redoable: List<Version> = [],

@@ -41,4 +41,24 @@ pub table command_for(key: Key, mods: Mods) -> Command? {
   _                        | _      => none
 }
 
-pub const hints = "n new  J/K shift  +/- hold  p pin  v mark  c cycle  </> restack  q quit"
+pub const hints = "? keys  n new  J/K shift  +/- hold  p pin  v mark  c cycle  </> layer  q quit"
+
+pub const help = [
+  ("arrows, hjkl", "move the cursor"),
+  ("[ ]", "go to the previous or the next hold"),
+  ("PgUp PgDn g G", "go a second back or on, or to the first or last frame"),
+  ("n", "put up a new drawing from this frame"),
+  ("Enter", "put up a drawing by name, to reuse one"),
+  ("x", "blank the rest of this hold"),
+  ("K J", "shift this hold, or the marked ones, earlier or later"),
+  ("- +", "hold it for a frame less or more"),
+  ("f", "hold it through the blank that follows"),
+  ("p", "pin this pose to its frame (◆), or unpin it"),
+  ("v", "mark from this frame, and Esc to stop"),
+  ("c C", "repeat the marked frames as a cycle (↻), or unnest one"),
+  ("< >", "bring this layer forward, or send it back"),
+  ("a r D", "add a layer, rename this one, or delete it"),
+  ("L", "change the length of the shot"),
+  ("u U", "undo, redo"),
+  ("P q", "print the sheet and quit, or just quit"),
+]

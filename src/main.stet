@@ -1,4 +1,4 @@
-// lanes [--print] FILE
+// lanes [--print] [FILE]
 //
 // Edits an animation's exposure sheet on the terminal, and saves it in FILE as it changes.
 import cli
@@ -9,13 +9,14 @@ import terminal
 import extra/term_ui as ui
 import ./app { App, frames_per_second }
 import ./printout
+import ./sample
 import ./sheet { Sheet }
 import ./sheet_file { SheetFile }
 import ./view
 
-// Edits the exposure sheet in FILE, or starts one there.
+// Edits the exposure sheet in FILE, or starts one there. With no FILE, opens a sample.
 data Options {
-  file: cli.File,
+  file: cli.File?,
   print: Bool,  // print the sheet and its counts, without editing it
 }
 
@@ -28,9 +29,10 @@ const save_interval = 250ms
 type Failure { message: LogLine }
 
 // `kept` is the last sheet that needs no saving, so a new file is only made once there's a change.
-type Editor { app: App, file: SheetFile, kept: Sheet, save_error: Text? = none }
+// The sample has no file.
+type Editor { app: App, file: SheetFile?, kept: Sheet, save_error: Text? = none }
 
-fn open(path: Path) -> (SheetFile, Sheet?) {
+fn open(path: Path) -> (SheetFile?, Sheet?) {
   {
     file = SheetFile.open(path)
     (file, file.contents())
@@ -48,7 +50,7 @@ fn Editor.has_changes(self) -> Bool { @app.sheet != @kept }
 
 fn Editor.save_changes(edit self) {
   if not @has_changes() { return }
-  @file.save(@app.sheet)
+  if edit @file is some(file) { file.save(@app.sheet) }
   @kept = @app.sheet
 }
 
@@ -64,10 +66,11 @@ fn autosave(edit editor: Editor) {
 
 // Takes over the terminal, runs the view until it ends, and then puts the terminal back.
 fn run_on_screen(edit editor: Editor) -> ui.Ending {
+  title: Text = if editor.file is some(file) { file.name() } else { "a sample, which isn't saved" }
   (ending, received) = terminal.full_screen(time_to_stop, screen => with ScreenIo = screen.io() {
     options = ui.Options { uses_mouse: false, uses_alt: false }
     ui.run(edit editor, options, (edit draft, edit provider) => with ui.View = edit provider {
-      view.show(edit draft.app)
+      view.show(edit draft.app, title)
       autosave(edit draft)
     })
   })
@@ -90,7 +93,7 @@ fn print_sheet(shot: Sheet) {
   }
 }
 
-fn edit_sheet(file: SheetFile, opened: Sheet) -> u8 {
+fn edit_sheet(file: SheetFile?, opened: Sheet) -> u8 {
   var editor = Editor { app: App.new(opened), file, kept: opened }
   ending = run_on_screen(edit editor) catch e {
     save_or_print(edit editor)
@@ -106,7 +109,12 @@ fn edit_sheet(file: SheetFile, opened: Sheet) -> u8 {
 }
 
 fn run(options: Options) -> u8 {
-  (file, saved) = open(options.file.path())
+  (file, saved) = if options.file is some(named) {
+    open(named.path())
+  } else {
+    (none, sample.bouncing_ball())
+  }
+
   if options.print {
     print_sheet(saved else fail Failure { message: "can't print the sheet: there's no such file" })
     return 0

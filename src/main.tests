@@ -116,3 +116,9 @@ test "--print needs no terminal, but does need the file" {
   Fs.files["shot.json"] = file_with(hold(1, 3)).into_bytes()
   expect main() == 0 and Stdout.out.starts_with("4 frames · 1 drawing · 1 picture\n")
 }
+
+test "with no file, the sample opens, and nothing is saved" {
+  Env.arguments = []
+  expect run_typing("nq") == 0 and Fs.files.is_empty()
+  expect Stdout.out.contains("Squash") and Stdout.out.contains("isn't saved")
+}

@@ -10,6 +10,8 @@ pub fn SheetFile.open(path: Path) -> SheetFile {
   SheetFile { path, seen: Frozen.of(file_changes.snapshot(path)) }
 }
 
+pub fn SheetFile.name(self) -> Text { "{@path.display()}" }
+
 // Returns none if there's no file yet. Reading a sheet tests the claims of its types, so a file
 // that breaks a rule is refused.
 pub fn SheetFile.contents(self) -> Sheet? { json.decode_saved<Sheet>(try @seen.bytes) }

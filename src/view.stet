@@ -7,13 +7,32 @@ import ./keys
 import ./wording
 
 // This runs again after every key, so it changes the state only inside a handler.
-pub fn show(edit app: App) {
-  ui.label(wording.totals(app.sheet, app.tally.value), style: Style { bold: true })
+pub fn show(edit app: App, title: Str) {
+  if app.shows_help { return help(edit app) }
+  ui.row(gap: 3, () => {
+    ui.label(wording.totals(app.sheet, app.tally.value), style: Style { bold: true })
+    ui.label(title, style: Style { dim: true }, align: :right, width: :fill)
+  })
+
   ui.canvas((edit canvas) => grid.draw(edit canvas, app))
   cursor_details(app)
   match app.question {
     some(question) => ask(edit app, question)
     none => take_commands(edit app)
+  }
+}
+
+fn help(edit app: App) {
+  ui.panel("Keys (Esc to go back)", height: :fill, padding: (1, 0), () => {
+    ui.scroll_list("help", keys.help.size, row => ui.row(() => {
+      (pressed, meaning) = keys.help[row]
+      ui.label(pressed, style: Style { bold: true }, width: :fixed(16))
+      ui.label(meaning)
+    }))
+  })
+
+  if ui.is_pressed(:escape) or ui.is_pressed(:char('?')) or ui.is_pressed(:char('q')) {
+    app.shows_help = false
   }
 }
 
@@ -34,6 +53,7 @@ fn take_commands(edit app: App) {
     true
   })
 
+  if ui.is_pressed(:char('?')) { app.shows_help = true }
   if ui.is_pressed(:char('q')) { ui.quit() }
   if ui.is_pressed(:char('P')) {
     app.prints_on_exit = true

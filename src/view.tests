@@ -1,12 +1,15 @@
 // A Session runs the view with no terminal.
+import ./sample
 import ./sheet { Sheet }
+import ./tally { Tally }
 
 // Returns the screen's lines after these keys are typed on a blank shot, with single spaces between
 // their words.
 fn screen_after(typed: Str) -> List<Text> {
   var app = App.new(Sheet.new(48, "Layer 1")), session = ui.Session.new((80, 12))
   session.send_keys(typed)
-  frame = session.render((edit provider) => with ui.View = edit provider { show(edit app) })
+  frame =
+    session.render((edit provider) => with ui.View = edit provider { show(edit app, "shot.json") })
   frame.text().lines().map(line => line.words().list().join(" "))
 }
 
@@ -71,7 +74,7 @@ test "a typed name reuses a drawing, whatever its case" {
 
 test "a question starts empty, and Esc or an empty answer withdraws it" {
   expect shows("rSky\rrSe", ["Layer's name: Se"]) and shows("rSky\r", ["Frame Sky"])
-  expect shows("rSky\x1b", ["Frame Layer 1"]) and shows("rSky\x1b", ["n new"])
+  expect shows("rSky\x1b", ["Frame Layer 1"]) and shows("rSky\x1b", ["? keys"])
   expect shows("r \rn", ["Frame Layer 1", "1 A1"])
 }
 
@@ -79,4 +82,24 @@ test "the shot's length is typed, and the cursor stays inside it" {
   expect shows("nGL2\rn", ["1 A1", "2 A2"]) and shows("nGL2\r", ["2 frames"])
   length = each("0", "-1", "two", "1.5", "9223372036854775807", "99999999999999999999")
   expect shows("L{length}\r", ["The length has to be"])
+}
+
+test "the list of keys takes no commands, and q only closes it" {
+  expect screen_after("?").any(line => line.contains("move the cursor"))
+  expect shows("?nqjn", ["1 ×", "2 A1"])
+}
+
+const every_key = "hjkl[]gGnxKJ-+fpvcC<>arDLuU?\r\x1b123"
+
+test "any keys on a screen of any size can be undone" (choices: List<u8>, columns: u8, rows: u8) {
+  var app = App.new(sample.bouncing_ball()), session = ui.Session.new((Int(columns), Int(rows)))
+  for choice in choices {
+    session.send_keys("{Char(every_key[choice % every_key.size])}")
+    _ = session.render((edit provider) => with ui.View = edit provider { show(edit app, "") })
+    expect app.frame <= app.sheet.length and app.layer < app.sheet.layers.size
+    expect app.tally.value == Tally.new(app.sheet)
+  }
+
+  for _ in choices { app.run(:undo) }
+  expect app.sheet == sample.bouncing_ball()
 }
