@@ -1,5 +1,6 @@
 // Counts what a shot needs: its drawings, and the combined pictures that are made from them.
-import ./sheet { Layer, Sheet }
+import ./lane { Lane, Span }
+import ./sheet { Sheet }
 
 // Pictures are numbered from 1, in the order that they first appear.
 pub data Picture { number: Size, first_frame: Int }
@@ -22,45 +23,61 @@ pub fn Tally.picture_at(self, counted: Sheet, frame: Int) -> Picture? {
   @pictures.get(counted.picture_at(frame))
 }
 
-// Looks only at frames where something changes, so a long hold costs no more than a short one.
 fn find_pictures(counted: Sheet) -> Map<List<Text>, Picture> {
-  var pictures = Map<List<Text>, Picture>(), frame = 1
-  while frame <= counted.length {
-    // Until a hold or a blank ends, only cycles change the picture, and once they're all back in
-    // step they show nothing new.
-    end = earliest(counted, layer => layer.lane.span_at(frame).end)
-    repeats_from = frame + frames_to_repeat(counted, frame, at_most: end - frame)
-    while frame < repeats_from {
+  var pictures = Map<List<Text>, Picture>()
+  add_pictures(edit pictures, counted, Span { start: 1, end: counted.length + 1 }, counted.length)
+  pictures
+}
+
+// Skips the frames that can show nothing new: the rest of a hold, and whatever follows once the
+// cycles on all the layers are back in step. It looks inside a cycle whose pass is over `max_pass`
+// frames, so that the shorter cycles in it and beside it are skipped in their turn.
+fn add_pictures(
+  edit pictures: Map<List<Text>, Picture>,
+  counted: Sheet,
+  span: Span,
+  max_pass: Int,
+) {
+  var frame = span.start
+  while frame < span.end {
+    var end = span.end, period = 1, longest = 1
+    for layer in counted.layers {
+      rhythm = rhythm_at(layer.lane.value, frame, max_pass)
+      end = min(end, rhythm.end)
+      period = common_period(period, rhythm.period, at_most: span.end - frame)
+      longest = max(longest, rhythm.period)
+    }
+
+    if longest > 1 {
+      first_round = Span { start: frame, end: min(frame + period, end) }
+      add_pictures(edit pictures, counted, first_round, longest - 1)
+    } else {
       drawings = counted.picture_at(frame)
       if not drawings.is_empty() and not pictures.has(drawings) {
         pictures[drawings] = Picture { number: pictures.size + 1, first_frame: frame }
       }
-
-      frame = earliest(counted, layer => layer.lane.exposure_at(frame).end)
     }
 
     frame = end
   }
-
-  pictures
 }
 
-fn earliest(counted: Sheet, frame_of: fn(Layer) -> Int) -> Int {
-  var frame = counted.length + 1
-  for layer in counted.layers { frame = min(frame, frame_of(layer)) }
-  frame
+// Until the frame `end`, a lane shows the same thing every `period` frames.
+data Rhythm { period: Int, end: Int }
+
+fn rhythm_at(shown: Lane, frame: Int, max_pass: Int) -> Rhythm {
+  end = shown.span_at(frame).end
+  hold = shown.holds[shown.find_hold(frame) else return Rhythm { period: 1, end }]
+  :cycle(pass) = hold.content else return Rhythm { period: 1, end }
+  if pass.length <= max_pass { return Rhythm { period: pass.length, end } }
+
+  inner_frame = hold.frame_in(pass, frame)
+  inner = rhythm_at(pass, inner_frame, max_pass)
+  Rhythm { ..inner, end: min(frame + inner.end - inner_frame, end) }
 }
 
-// Returns how long the cycles that are up in this frame take to come back into step.
-fn frames_to_repeat(counted: Sheet, frame: Int, at_most: Int) -> Int {
-  var period = 1
-  for layer in counted.layers {
-    if layer.lane.find_hold(frame) is some(i) and layer.lane.holds[i].content is :cycle(pass) {
-      factor = pass.length / period.gcd(pass.length)
-      if period > at_most / factor { return at_most }
-      period *= factor
-    }
-  }
-
-  period
+// The least common multiple, or `at_most` if that's less.
+fn common_period(one: Int, other: Int, at_most: Int) -> Int {
+  factor = other / one.gcd(other)
+  if one > at_most / factor { at_most } else { one * factor }
 }

@@ -1,3 +1,4 @@
+import ./lane { Move }
 import ./strips { sheet_of }
 
 fn counts(counted: Sheet) -> (Int, Int) {
@@ -37,4 +38,41 @@ test "cycles of two and three make six pictures, even over a trillion frames" {
   }
 
   expect counts(counted) == (5, 6)
+}
+
+test "a short cycle is counted quickly beside a very long one, and inside it" {
+  var counted = sheet_of(["ab", "xy"])
+  counted.apply(0, :nest(1, 2))
+  counted.apply(1, :nest(1, 2))
+  counted.set_length(Size.largest())
+  counted.apply(1, :expose(1_000_000_000_001, "z"))
+  counted.apply(1, :nest(1, 2_000_000_000_001))
+
+  // The long pass has an odd length, so its second round is out of step with the front layer.
+  expect counts(counted) == (5, 6)
+}
+
+test "three layers of cycles have the pictures that their frames do" (
+  moves: List<(u8, u8, u8, u8)>,
+) {
+  var counted = sheet_of(["abcabdaebcaf", "ghigjh.kgi.l", "mn.mo-pmnq-r"])
+  counted.set_length(200)
+  for (layer, from, frames, kind) in moves {
+    start = 1 + Int(from) % 16
+    move: Move = if kind % 3 == 0 { :clear(start) } else { :nest(start, start + frames % 24) }
+    counted.apply(layer % 3, move) catch _ {}  // A refused move just leaves the sheet as it was.
+  }
+
+  tally = Tally.new(counted)
+  var pictures = List<List<Text>>()
+  for frame in 1..=200 {
+    picture = counted.picture_at(frame)
+    if not picture.is_empty() and not pictures.has(picture) {
+      pictures.push(picture)
+      expect tally.picture_at(counted, frame)
+        == Picture { number: pictures.size, first_frame: frame }
+    }
+  }
+
+  expect tally.picture_count() == pictures.size
 }
