@@ -15,3 +15,16 @@ SPEC.md is a short brief, so these were decided without the owner.
 4. A move that's refused changes nothing.
 5. A drawing is counted once, however often I reuse it, and so is a combined picture.
 6. Changing which layer is in front changes nobody's timing.
+
+## Other rules
+- A shifted hold keeps its length, and a hold that touches it stretches or shrinks. Where it ends on a pinned pose or with the shot, it stretches or shrinks itself.
+- Shortening the hold before a pinned pose leaves a blank. Lengthening it into the pose is refused.
+- A drawing that's put up lasts to the end of the hold or the blank that was there. On a hold's first frame, that replaces the hold, and `x` erases it, even if it's a cycle. Both are refused if it's pinned.
+- A cycle's pass runs from the start of the first marked hold to the last marked frame, and repeats up to the next hold. It may stop partway through a repeat, but a move that leaves it less than one whole pass is refused.
+- A cycle moves, stretches and is pinned as one hold, and always begins with its first drawing. So only the first of the holds that are nested may be pinned.
+- Unnesting leaves one pass, and the frames of the repeats become blank. That's how to change a cycle's own timing.
+- Cycles nest at most 64 deep, since a much deeper sheet couldn't be read back from its file.
+- A new sheet has 48 frames, and a second is 24. When the length changes, a hold that lasted to the old end lasts to the new one.
+- A drawing is known by its name, on every layer. A typed name that differs from one on the sheet only in case means that drawing. Names in a file are compared exactly.
+- Undo goes back to the start of the session, and takes back pins like any other change.
+- A change is saved within a quarter of a second, and a new file is made at the first change. If a save fails, or something else has changed the file, the screen says so and the file is left alone. If that's still so at the end, the sheet's JSON is printed and the exit code is 1.
