@@ -86,24 +86,11 @@ pub fn Hold.refuse_if_pinned(self) {
 
 pub fn Lane.new(length: Frames) -> Lane { Lane { length, holds: [] } }
 
-proof fn holds_are_in_order(lane: Lane, i: Int, j: Int) {
-  require 0 <= i < j < lane.holds.size
-  claim lane.holds[i].end() <= lane.holds[j].start
-
-  if j > i + 1 { holds_are_in_order(lane, i, j - 1) }
-}
-
 // Returns how many holds are over before this frame, which is also the index of the first that
 // isn't.
 fn Lane.count_ended(self, frame: Int) -> Size {
   claim result <= @holds.size
   claim every i in 0..@holds.size { (i < result) == (@holds[i].end() <= frame) }
-
-  prove every i in 0..@holds.size {
-    every j in i + 1..@holds.size { @holds[i].end() <= @holds[j].start }
-  } by {
-    holds_are_in_order(self, i, j)
-  }
 
   @holds.partition_point(hold => hold.end() <= frame)
 }
@@ -116,12 +103,6 @@ pub fn Lane.find_hold(self, frame: Int) -> Size? {
 
   claim every i in 0..@holds.size {
     if @holds[i].start <= frame < @holds[i].end() { result == some(i) }
-  }
-
-  prove every i in 0..@holds.size {
-    every j in i + 1..@holds.size { @holds[i].end() <= @holds[j].start }
-  } by {
-    holds_are_in_order(self, i, j)
   }
 
   index = @count_ended(frame)

@@ -21,12 +21,6 @@ pub proof fn pinned_poses_are_on_time(was: Lane, now: Lane) {
   } by {
     opens_on_its_pose(was, i)
   }
-
-  prove every i in 0..now.holds.size {
-    now.drawing_at(now.holds[i].start) == some(now.holds[i].content.pose())
-  } by {
-    opens_on_its_pose(now, i)
-  }
 }
 
 // Every drawing in a lane is seen in some frame, however deep in cycles it is.

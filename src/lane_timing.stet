@@ -54,7 +54,6 @@ pub fn Lane.shift(edit self, first: Size, last: Size, by: Nudge) {
 
   var holds = copy @holds
   for i in first..last {
-    invariant holds.size == @holds.size
     invariant every j in 0..holds.size {
       holds[j]
         == if first <= j < i {
@@ -117,10 +116,6 @@ pub fn Lane.set_length(edit self, length: Frames) {
   claim if length >= old @length { succeeds }
 
   if @holds.last() is some(last) and last.end() > min(@length, length) {
-    prove every i in 0..@holds.size - 1 { @holds[i].end() <= last.start } by {
-      holds_are_in_order(self, i, @holds.size - 1)
-    }
-
     @holds[@holds.size - 1].frames = last.retimed(last.start, length + 1, length).frames
   }
 
