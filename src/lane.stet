@@ -242,6 +242,7 @@ pub type Move =
 
 pub fn Lane.apply(edit self, move: Move) {
   claim move is :toggle_pin(_) or keeps_pins(old self, self)
+  claim if move is :shift(_, _, _) | :resize(_, _) | :fill(_) { is_retiming(old @holds, @holds) }
 
   match move {
     :expose(frame, drawing) => @expose(frame, drawing)

@@ -26,7 +26,7 @@ fn Lane.has_fixed_end(self, index: Size) -> Bool {
 }
 
 // The same drawings in the same order, with every pinned pose on its frame.
-spec fn is_retiming(was: [Hold], now: [Hold]) -> Bool {
+pub spec fn is_retiming(was: [Hold], now: [Hold]) -> Bool {
   now.size == was.size and every i in 0..was.size {
     now[i].content == was[i].content
       and now[i].is_pinned == was[i].is_pinned

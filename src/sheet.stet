@@ -1,6 +1,6 @@
 // An exposure sheet: the layers of one shot, each with its lane.
 import json { Json }
-import ./lane { Frames, Lane, Move, Name, keeps_pins }
+import ./lane { Frames, Lane, Move, Name, is_retiming, keeps_pins }
 
 // Lanes are shared, so a copy of a sheet is cheap however many holds it has.
 pub data Layer { name: Name, lane: Frozen<Lane> }
@@ -39,6 +39,10 @@ pub fn Sheet.apply(edit self, index: Size, move: Move) {
   claim move is :toggle_pin(_)
     or keeps_pins((old @layers)[index].lane.value, @layers[index].lane.value)
 
+  claim if move is :shift(_, _, _) | :resize(_, _) | :fill(_) {
+    is_retiming((old @layers)[index].lane.holds, @layers[index].lane.holds)
+  }
+
   var changed = copy @layers[index].lane.value
   changed.apply(move)
   @layers[index].lane = Frozen.of(changed)
@@ -50,6 +54,7 @@ pub fn Sheet.set_length(edit self, length: Frames) {
   claim @layers.size == old @layers.size
   claim every i in 0..@layers.size {
     keeps_pins((old @layers)[i].lane.value, @layers[i].lane.value)
+      and is_retiming((old @layers)[i].lane.holds, @layers[i].lane.holds)
   }
 
   @layers = @layers.map(layer => {
