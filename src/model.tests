@@ -19,8 +19,15 @@ type Step =
   | nest(Spot, Spot)
   | unnest(Spot)
 
-// A hold repeats `shows` from its first frame. `pass` has the slots that a cycle was made from.
-data Piece { id: Int, shows: List<Text?>, pass: List<Piece?> = [], is_pinned: Bool = false }
+// A hold repeats `shows` from its first frame. `pass` has the slots that a cycle was made from,
+// and is shared, or each level of nesting would multiply the model's size.
+data Piece {
+  id: Int,
+  shows: List<Text?>,
+  pass: Frozen<Slots>? = none,
+  depth: Int = 0,
+  is_pinned: Bool = false,
+}
 
 // Each frame's slot has the hold that covers it. Slots count from 0.
 type Slots = List<Piece?>
@@ -139,7 +146,10 @@ fn nested(was: Slots, from_spot: Spot, to: Spot, id: Int) -> Slots? {
   }
 
   pass = was[from..to].map(slot => slot.map(piece => Piece { ..piece, is_pinned: false }))
-  cycle = Piece { id, shows: shown(pass), pass, is_pinned: head.is_pinned }
+  depth = 1 + try pass.filter_map(slot => slot?.depth).max()
+  if depth > 64 { return none }
+
+  cycle = Piece { id, shows: shown(pass), pass: Frozen.of(pass), depth, is_pinned: head.is_pinned }
   paint(
     edit cut,
     from,
@@ -151,11 +161,12 @@ fn nested(was: Slots, from_spot: Spot, to: Spot, id: Int) -> Slots? {
 
 fn unnested(was: Slots, at: Int) -> Slots? {
   cycle = try was[at]
-  head = try try cycle.pass.first()
+  pass = try cycle.pass
+  head = try pass.value[0]
   from = try first_of(was, cycle.id)
   var now = copy was
   paint(edit now, from, end_of(was, at), none)
-  for i, slot in cycle.pass {
+  for i, slot in pass.value {
     now[from + i] = if slot?.id == head.id {
       Piece { ..head, is_pinned: cycle.is_pinned }
     } else {
@@ -259,4 +270,8 @@ test "every move on a crowded lane agrees with the model" {
       }
     }
   }
+}
+
+test "the deepest nesting agrees with the model" {
+  compare([(false, Step.expose(1, :a))] + List.filled(70, (false, Step.nest(1, 9))))
 }
