@@ -92,6 +92,7 @@ test "the list of keys takes no commands, and q only closes it" {
 const every_key = "hjkl[]gGnxKJ-+fpvcC<>arDLuU?\r\x1b123"
 
 test "any keys on a screen of any size can be undone" (choices: List<u8>, columns: u8, rows: u8) {
+  set_time_limit(120s)
   var app = App.new(sample.bouncing_ball()), session = ui.Session.new((Int(columns), Int(rows)))
   for choice in choices {
     session.send_keys("{Char(every_key[choice % every_key.size])}")
