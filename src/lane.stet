@@ -2,7 +2,7 @@
 //
 // It stores only its holds. The frames between them are its blanks, so a blank can appear, grow or
 // vanish without being an item of its own.
-part lane_cycles, lane_promises, lane_timing
+part lane_cycles, lane_outcomes, lane_promises, lane_timing
 
 import json { Json }
 
@@ -193,6 +193,9 @@ pub fn Lane.clear(edit self, frame: Frames) {
     every hold in @holds { not (hold.start <= frame < hold.end()) }
   }
 
+  claim succeeds == can_cut(old self, frame)
+  claim if succeeds { is_cleared(old self, self, frame) }
+
   index = @find_hold(frame) else return
   if @holds[index].start == frame {
     @holds[index].refuse_if_pinned()
@@ -204,6 +207,9 @@ pub fn Lane.clear(edit self, frame: Frames) {
 
 // Puts a drawing up from this frame to the end of the hold or the blank that was there.
 pub fn Lane.expose(edit self, frame: Frames, drawing: Name) {
+  claim succeeds == (frame <= old @length and can_cut(old self, frame))
+  claim if succeeds { is_exposed(old self, self, frame, drawing) }
+
   if frame > @length { fail Refusal.outside_shot }
   hold = Hold { start: frame, frames: @span_at(frame).end - frame, content: :drawing(drawing) }
   index = @count_ended(frame)
@@ -243,6 +249,7 @@ pub type Move =
 pub fn Lane.apply(edit self, move: Move) {
   claim move is :toggle_pin(_) or keeps_pins(old self, self)
   claim if move is :shift(_, _, _) | :resize(_, _) | :fill(_) { is_retiming(old @holds, @holds) }
+  claim if succeeds { is_outcome(old self, self, move) }
 
   match move {
     :expose(frame, drawing) => @expose(frame, drawing)

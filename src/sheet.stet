@@ -1,6 +1,6 @@
 // An exposure sheet: the layers of one shot, each with its lane.
 import json { Json }
-import ./lane { Frames, Lane, Move, Name, is_retiming, keeps_pins }
+import ./lane { Frames, Lane, Move, Name, is_outcome, is_retiming, keeps_pins }
 
 // Lanes are shared, so a copy of a sheet is cheap however many holds it has.
 pub data Layer { name: Name, lane: Frozen<Lane> }
@@ -41,6 +41,10 @@ pub fn Sheet.apply(edit self, index: Size, move: Move) {
 
   claim if move is :shift(_, _, _) | :resize(_, _) | :fill(_) {
     is_retiming((old @layers)[index].lane.holds, @layers[index].lane.holds)
+  }
+
+  claim if succeeds {
+    is_outcome((old @layers)[index].lane.value, @layers[index].lane.value, move)
   }
 
   var changed = copy @layers[index].lane.value

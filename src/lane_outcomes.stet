@@ -1,0 +1,67 @@
+// What each move has to leave in the lane, for the claims here and in the layers above.
+part of lane
+
+pub spec fn is_outcome(was: Lane, now: Lane, move: Move) -> Bool {
+  match move {
+    :expose(frame, drawing) => is_exposed(was, now, frame, drawing)
+    :clear(frame) => is_cleared(was, now, frame)
+    :shift(_, _, _) | :resize(_, _) | :fill(_) => is_retiming(was.holds, now.holds)
+    :toggle_pin(_) | :nest(_, _) | :unnest(_) => true
+  }
+}
+
+spec fn Hold.covers(self, frame: Int) -> Bool { @start <= frame < @start + @frames }
+
+// A hold can be cut at any frame but a pinned one, or one inside a cycle's first pass.
+spec fn can_cut(lane: Lane, frame: Int) -> Bool {
+  every hold in lane.holds {
+    if hold.covers(frame) {
+      if hold.start == frame {
+        not hold.is_pinned
+      } else {
+        frame - hold.start >= hold.content.fewest_frames()
+      }
+    }
+  }
+}
+
+// Apart from a hold that starts on this frame, the two lanes have the same holds. The only change
+// is that one which ran through the frame now stops before it.
+spec fn keeps_other_holds(was: Lane, now: Lane, frame: Int) -> Bool {
+  (every hold in was.holds {
+    hold.start == frame or any kept in now.holds { is_kept(hold, kept, frame) }
+  })
+    and every kept in now.holds {
+      kept.start == frame or any hold in was.holds { is_kept(hold, kept, frame) }
+    }
+}
+
+spec fn is_kept(hold: Hold, kept: Hold, frame: Int) -> Bool {
+  kept.start == hold.start
+    and kept.content == hold.content
+    and kept.is_pinned == hold.is_pinned
+    and kept.frames == if hold.covers(frame) { frame - hold.start } else { hold.frames }
+}
+
+spec fn is_cleared(was: Lane, now: Lane, frame: Int) -> Bool {
+  keeps_other_holds(was, now, frame) and every hold in now.holds { not hold.covers(frame) }
+}
+
+spec fn is_exposed(was: Lane, now: Lane, frame: Int, drawing: Text) -> Bool {
+  keeps_other_holds(was, now, frame) and any hold in now.holds {
+    hold.start == frame
+      and hold.content is :drawing(name)
+      and name == drawing
+      and not hold.is_pinned
+      and is_span_end(was, frame, hold.end())
+  }
+}
+
+// Whether `end` is the frame after the hold or the blank that `frame` is part of.
+spec fn is_span_end(lane: Lane, frame: Int, end: Int) -> Bool {
+  if lane.holds.first_where(hold => hold.end() > frame) is some(hold) {
+    end == if hold.start <= frame { hold.end() } else { hold.start }
+  } else {
+    end == lane.length + 1
+  }
+}
