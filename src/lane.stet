@@ -62,11 +62,14 @@ pub Lane is Json
 
 pub spec fn keeps_pins(was: Lane, now: Lane) -> Bool {
   every hold in was.holds {
-    if hold.is_pinned {
-      any kept in now.holds {
-        kept.is_pinned and kept.start == hold.start and kept.content.pose() == hold.content.pose()
-      }
-    }
+    if hold.is_pinned { now.has_pin_of(hold) }
+  }
+}
+
+// Whether this hold's pose is pinned here, to the frame on which the hold starts.
+pub spec fn Lane.has_pin_of(self, hold: Hold) -> Bool {
+  any kept in @holds {
+    kept.is_pinned and kept.start == hold.start and kept.content.pose() == hold.content.pose()
   }
 }
 
@@ -248,6 +251,10 @@ pub type Move =
 
 pub fn Lane.apply(edit self, move: Move) {
   claim move is :toggle_pin(_) or keeps_pins(old self, self)
+  claim every hold in old @holds {
+    if hold.is_pinned and not move.unpins(hold) { @has_pin_of(hold) }
+  }
+
   claim if move is :shift(_, _, _) | :resize(_, _) | :fill(_) { is_retiming(old @holds, @holds) }
   claim if succeeds { is_outcome(old self, self, move) }
 

@@ -6,7 +6,8 @@ pub spec fn is_outcome(was: Lane, now: Lane, move: Move) -> Bool {
     :expose(frame, drawing) => is_exposed(was, now, frame, drawing)
     :clear(frame) => is_cleared(was, now, frame)
     :shift(_, _, _) | :resize(_, _) | :fill(_) => is_retiming(was.holds, now.holds)
-    :toggle_pin(_) | :nest(_, _) | :unnest(_) => true
+    :toggle_pin(frame) => is_toggled(was, now, frame)
+    :nest(_, _) | :unnest(_) => true
   }
 }
 
@@ -64,4 +65,18 @@ spec fn is_span_end(lane: Lane, frame: Int, end: Int) -> Bool {
   } else {
     end == lane.length + 1
   }
+}
+
+// The hold on this frame gains or loses its pin. Nothing else changes, so the other pins stay.
+spec fn is_toggled(was: Lane, now: Lane, frame: Int) -> Bool {
+  now.holds.size == was.holds.size
+    and was.holds.any(hold => hold.covers(frame))
+    and every i, hold in was.holds {
+      now.holds[i] == Hold { ..hold, is_pinned: hold.is_pinned != hold.covers(frame) }
+    }
+}
+
+// Whether this move is one that takes the pin off this hold.
+pub spec fn Move.unpins(self, hold: Hold) -> Bool {
+  self is :toggle_pin(frame) and hold.covers(frame)
 }

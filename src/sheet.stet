@@ -39,6 +39,10 @@ pub fn Sheet.apply(edit self, index: Size, move: Move) {
   claim move is :toggle_pin(_)
     or keeps_pins((old @layers)[index].lane.value, @layers[index].lane.value)
 
+  claim every hold in (old @layers)[index].lane.holds {
+    if hold.is_pinned and not move.unpins(hold) { @layers[index].lane.has_pin_of(hold) }
+  }
+
   claim if move is :shift(_, _, _) | :resize(_, _) | :fill(_) {
     is_retiming((old @layers)[index].lane.holds, @layers[index].lane.holds)
   }
