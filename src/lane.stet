@@ -124,7 +124,18 @@ pub fn Lane.find_holds(self, from: Frames, to: Frames) -> (Size, Size)? {
 // Returns which frame of its pass a cycle is on, in a frame of the lane that holds it.
 pub fn Hold.frame_in(self, pass: Lane, frame: Int) -> Int { (frame - @start) % pass.length + 1 }
 
+// What a frame shows, by the plainest reading of the holds. It shares no code with `drawing_at`.
+pub spec fn Lane.shown_at(self, frame: Int) -> Text? {
+  hold = @holds[try @holds.find_where(hold => hold.covers(frame))]
+  match hold.content {
+    :drawing(name) => name
+    :cycle(pass) => pass.shown_at((frame - hold.start) % pass.length + 1)
+  }
+}
+
 pub fn Lane.drawing_at(self, frame: Int) -> Str? {
+  claim result == @shown_at(frame)
+
   hold = @holds[try @find_hold(frame)]
   match hold.content {
     :drawing(name) => name

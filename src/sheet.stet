@@ -123,7 +123,13 @@ pub fn Sheet.restack(edit self, index: Size, by: lane.Nudge) {
 }
 
 // The drawings that are up in a frame, from front to back.
+pub spec fn Sheet.shown_at(self, frame: Int) -> List<Text> {
+  @layers.filter_map(layer => layer.lane.shown_at(frame))
+}
+
 pub fn Sheet.picture_at(self, frame: Int) -> List<Text> {
+  claim result == @shown_at(frame)
+
   @layers.filter_map(layer => layer.lane.drawing_at(frame).map(name => Text(name)))
 }
 
