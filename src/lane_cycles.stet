@@ -17,12 +17,17 @@ pub fn Lane.nest(edit self, first: Size, last: Size, to: Frames) {
   require first <= last < @holds.size
   require @holds[last].start <= to < @start_of(last + 1)
 
-  // The other holds stay as they are, and the first pass shows each drawing when it did before.
+  // The other holds stay as they are, and the first pass has each hold when it came before, and for
+  // as long.
   claim if succeeds {
     @holds == (old @holds)[..first] + [@holds[first]] + (old @holds)[last + 1..]
       and @holds[first].content is :cycle(pass)
-      and is_placed(pass.holds, @holds[first].start, (old @holds)[first..=last])
+      and is_placed(pass, @holds[first].start, (old @holds)[first..=last])
+      and pass.length == to + 1 - @holds[first].start
+      and @holds[first].end() == (old self).start_of(last + 1)
   }
+
+  claim if succeeds { repeats_first_pass(old self, self, @holds[first], to) }
 
   // A pin on the first hold passes to the cycle, which starts on the same frame. No other could be
   // kept when the cycle moves.
@@ -39,6 +44,7 @@ pub fn Lane.nest(edit self, first: Size, last: Size, to: Frames) {
 
   cycle = Hold { ..head, frames: @start_of(last + 1) - head.start, content }
   @holds = @holds[..first] + [cycle] + @holds[last + 1..]
+  proof nesting_repeats_the_pass(old self, self, first, last, to)
 }
 
 // Replaces a cycle with one pass of its holds. The frames of its repeats become blank.
@@ -49,8 +55,11 @@ pub fn Lane.unnest(edit self, index: Size) {
   claim if (old @holds)[index].content is :cycle(pass) {
     @holds[..index] + @holds[index + pass.holds.size..]
         == (old @holds)[..index] + (old @holds)[index + 1..]
-      and is_placed(pass.holds, (old @holds)[index].start, @holds[index..index + pass.holds.size])
+      and is_placed(pass, (old @holds)[index].start, @holds[index..index + pass.holds.size])
+      and every i, hold in pass.holds { @holds[index + i].frames == hold.frames }
   }
+
+  claim if succeeds { keeps_first_pass(old self, self, (old @holds)[index]) }
 
   cycle = @holds[index]
   :cycle(pass) = cycle.content else fail Refusal.no_cycle
@@ -59,9 +68,12 @@ pub fn Lane.unnest(edit self, index: Size) {
   @holds = @holds[..index] + holds + @holds[index + 1..]
 }
 
-// Whether `placed` has the holds of a pass that begins on the frame `start`.
-spec fn is_placed(pass: [Hold], start: Int, placed: [Hold]) -> Bool {
-  placed.size == pass.size and every i in 0..pass.size {
-    placed[i].content == pass[i].content and placed[i].start == pass[i].start + start - 1
+// Whether `placed` has the holds of a pass that begins on the frame `start`. Each lasts as long,
+// unless it runs on after the pass has ended.
+spec fn is_placed(pass: Lane, start: Int, placed: [Hold]) -> Bool {
+  placed.size == pass.holds.size and every i, hold in pass.holds {
+    placed[i].content == hold.content
+      and placed[i].start == hold.start + start - 1
+      and min(placed[i].end(), start + pass.length) == hold.end() + start - 1
   }
 }

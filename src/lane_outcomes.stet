@@ -7,7 +7,10 @@ pub spec fn is_outcome(was: Lane, now: Lane, move: Move) -> Bool {
     :clear(frame) => is_cleared(was, now, frame)
     :shift(_, _, _) | :resize(_, _) | :fill(_) => is_retiming(was.holds, now.holds)
     :toggle_pin(frame) => is_toggled(was, now, frame)
-    :nest(_, _) | :unnest(_) => true
+    :nest(_, to) => any cycle in now.holds { repeats_first_pass(was, now, cycle, to) }
+    :unnest(frame) => any cycle in was.holds {
+      cycle.covers(frame) and keeps_first_pass(was, now, cycle)
+    }
   }
 }
 
@@ -79,4 +82,30 @@ spec fn is_toggled(was: Lane, now: Lane, frame: Int) -> Bool {
 // Whether this move is one that takes the pin off this hold.
 pub spec fn Move.unpins(self, hold: Hold) -> Bool {
   self is :toggle_pin(frame) and hold.covers(frame)
+}
+
+// This new cycle's first pass ends on the frame `to`. Up to there, and after the cycle, each frame
+// shows what it did. The frames between repeat that pass.
+spec fn repeats_first_pass(was: Lane, now: Lane, cycle: Hold, to: Int) -> Bool {
+  cycle.content is :cycle(pass)
+    and cycle.start + pass.length == to + 1
+    and every frame in 1..=was.length {
+      now.shown_at(frame)
+        == if to < frame < cycle.end() {
+          was.shown_at(cycle.start + (frame - cycle.start) % pass.length)
+        } else {
+          was.shown_at(frame)
+        }
+    }
+}
+
+// The frames of this cycle's repeats are now blank, and every other frame shows what it did.
+spec fn keeps_first_pass(was: Lane, now: Lane, cycle: Hold) -> Bool {
+  cycle.content is :cycle(pass) and every frame in 1..=was.length {
+    if cycle.start + pass.length <= frame < cycle.end() {
+      now.shown_at(frame) is none
+    } else {
+      now.shown_at(frame) == was.shown_at(frame)
+    }
+  }
 }

@@ -57,3 +57,52 @@ pub proof fn every_frame_is_counted(lane: Lane, frame: Int, name: Text) {
     every_frame_is_counted(pass, lane.holds[i].frame_in(pass, frame), name)
   }
 }
+
+// A pass shows what its holds do when they're placed in a lane.
+proof fn pass_shows_as_placed(pass: Lane, lane: Lane, first: Size, last: Size, frame: Int) {
+  require first <= last < lane.holds.size and 1 <= frame <= pass.length
+  require is_placed(pass, lane.holds[first].start, lane.holds[first..=last])
+  require lane.holds[first].start + pass.length <= lane.start_of(last + 1)
+  claim pass.shown_at(frame) == lane.shown_at(lane.holds[first].start + frame - 1)
+
+  outer = lane.holds[first].start + frame - 1
+  if pass.find_hold(frame) is some(i) {
+    prove lane.holds[first + i].covers(outer)
+  } else if lane.find_hold(outer) is some(i) {
+    prove first <= i <= last
+    prove pass.holds[i - first].covers(frame)
+  }
+}
+
+proof fn nesting_repeats_the_pass(was: Lane, now: Lane, first: Size, last: Size, to: Int) {
+  require first <= last < was.holds.size and first < now.holds.size and now.length == was.length
+  require now.holds == was.holds[..first] + [now.holds[first]] + was.holds[last + 1..]
+  require now.holds[first].start == was.holds[first].start
+  require now.holds[first].end() == was.start_of(last + 1)
+  require now.holds[first].content is :cycle(pass)
+    and is_placed(pass, was.holds[first].start, was.holds[first..=last])
+    and pass.length == to + 1 - was.holds[first].start
+  claim repeats_first_pass(was, now, now.holds[first], to)
+
+  cycle = now.holds[first]
+  :cycle(pass) = cycle.content else return
+  prove every frame in 1..=was.length {
+    if not cycle.covers(frame) { now.shown_at(frame) == was.shown_at(frame) }
+  } by {
+    if was.find_hold(frame) is some(i) {
+      prove now.holds[if i < first { i } else { i - (last - first) }] == was.holds[i]
+    } else if now.find_hold(frame) is some(i) {
+      prove was.holds[if i < first { i } else { i + (last - first) }] == now.holds[i]
+    }
+  }
+
+  prove every frame in cycle.start..cycle.end() {
+    now.shown_at(frame) == was.shown_at(cycle.start + (frame - cycle.start) % pass.length)
+  } by {
+    pass_shows_as_placed(pass, was, first, last, (frame - cycle.start) % pass.length + 1)
+  }
+
+  prove every frame in cycle.start..=to {
+    (frame - cycle.start) % pass.length == frame - cycle.start
+  }
+}
