@@ -1,4 +1,6 @@
 // Counts what a shot needs: its drawings, and the combined pictures that are made from them.
+part tally_proofs
+
 import ./lane { Lane, Span }
 import ./sheet { Sheet }
 
@@ -13,6 +15,9 @@ pub fn Tally.new(counted: Sheet) -> Tally {
     result.drawings.has(name) == any layer in counted.layers { layer.lane.has_drawing(name) }
   }
 
+  claim result.picture_count() == pictures_before(counted, counted.length + 1)
+  claim lists_pictures(result.pictures, counted, counted.length + 1)
+
   Tally { drawings: counted.drawings(), pictures: find_pictures(counted) }
 }
 
@@ -23,7 +28,36 @@ pub fn Tally.picture_at(self, counted: Sheet, frame: Int) -> Picture? {
   @pictures.get(counted.picture_at(frame))
 }
 
+// Whether this frame shows a picture that no earlier frame does.
+pub spec fn is_new_picture(shot: Sheet, frame: Int) -> Bool {
+  not shot.shown_at(frame).is_empty()
+    and every earlier in 1..frame { shot.shown_at(earlier) != shot.shown_at(frame) }
+}
+
+// How many different pictures the frames before `end` show.
+pub spec fn pictures_before(shot: Sheet, end: Int) -> Int {
+  range_list(1, end).count(frame => is_new_picture(shot, frame))
+}
+
+// Whether these are the pictures of the frames before `end`: all of them and no others, each with
+// its first frame, and numbered in that order.
+spec fn lists_pictures(pictures: Map<List<Text>, Picture>, shot: Sheet, end: Int) -> Bool {
+  pictures.size == pictures_before(shot, end)
+    and (every frame in 1..end {
+      shot.shown_at(frame).is_empty()
+        or any drawings, _ in pictures { drawings == shot.shown_at(frame) }
+    })
+    and every drawings, picture in pictures {
+      1 <= picture.first_frame < end
+        and is_new_picture(shot, picture.first_frame)
+        and drawings == shot.shown_at(picture.first_frame)
+        and picture.number == pictures_before(shot, picture.first_frame) + 1
+    }
+}
+
 fn find_pictures(counted: Sheet) -> Map<List<Text>, Picture> {
+  claim lists_pictures(result, counted, counted.length + 1)
+
   var pictures = Map<List<Text>, Picture>()
   add_pictures(edit pictures, counted, Span { start: 1, end: counted.length + 1 }, counted.length)
   pictures
@@ -38,27 +72,51 @@ fn add_pictures(
   span: Span,
   max_pass: Int,
 ) {
+  proved require 1 <= span.start <= span.end <= counted.length + 1
+  proved require lists_pictures(pictures, counted, span.start)
+  claim lists_pictures(pictures, counted, span.end)
+
   var frame = span.start
   while frame < span.end {
+    invariant 1 <= frame <= span.end and lists_pictures(pictures, counted, frame)
+
     var end = span.end, period = 1, longest = 1
-    for layer in counted.layers {
+    for done, layer in counted.layers {
+      invariant frame < end <= span.end and period >= 1 and longest >= 1
+      invariant longest > 1 or period == 1
+      invariant every i in 0..done { repeats(counted.layers[i].lane.value, frame, end, period) }
+
       rhythm = rhythm_at(layer.lane.value, frame, max_pass)
+      spec earlier = Rhythm { period, end }
       end = min(end, rhythm.end)
       period = common_period(period, rhythm.period, at_most: span.end - frame)
       longest = max(longest, rhythm.period)
+      proof repeats_in_common(layer.lane.value, frame, rhythm, Rhythm { period, end })
+      prove every i in 0..done { repeats(counted.layers[i].lane.value, frame, end, period) } by {
+        repeats_in_common(counted.layers[i].lane.value, frame, earlier, Rhythm { period, end })
+      }
     }
 
     if longest > 1 {
       first_round = Span { start: frame, end: min(frame + period, end) }
       add_pictures(edit pictures, counted, first_round, longest - 1)
     } else {
-      drawings = counted.picture_at(frame)
-      if not drawings.is_empty() and not pictures.has(drawings) {
-        pictures[drawings] = Picture { number: pictures.size + 1, first_frame: frame }
-      }
+      add_picture(edit pictures, counted, frame)
     }
 
+    proof later_rounds_add_nothing(pictures, counted, frame, Rhythm { period, end })
     frame = end
+  }
+}
+
+fn add_picture(edit pictures: Map<List<Text>, Picture>, counted: Sheet, frame: Int) {
+  proved require frame >= 1 and lists_pictures(pictures, counted, frame)
+  claim lists_pictures(pictures, counted, frame + 1)
+
+  drawings = counted.picture_at(frame)
+  prove is_new_picture(counted, frame) == (not drawings.is_empty() and not pictures.has(drawings))
+  if not drawings.is_empty() and not pictures.has(drawings) {
+    pictures[drawings] = Picture { number: pictures.size + 1, first_frame: frame }
   }
 }
 
@@ -66,6 +124,10 @@ fn add_pictures(
 data Rhythm { period: Int, end: Int }
 
 fn rhythm_at(shown: Lane, frame: Int, max_pass: Int) -> Rhythm {
+  proved require 1 <= frame <= shown.length
+  claim frame < result.end <= shown.length + 1 and 1 <= result.period <= max(max_pass, 1)
+  claim repeats(shown, frame, result.end, result.period)
+
   end = shown.span_at(frame).end
   hold = shown.holds[shown.find_hold(frame) else return Rhythm { period: 1, end }]
   :cycle(pass) = hold.content else return Rhythm { period: 1, end }
@@ -78,6 +140,11 @@ fn rhythm_at(shown: Lane, frame: Int, max_pass: Int) -> Rhythm {
 
 // The least common multiple, or `at_most` if that's less.
 fn common_period(one: Int, other: Int, at_most: Int) -> Int {
+  proved require one >= 1 and other >= 1 and at_most >= 1
+  claim 1 <= result <= at_most
+  claim result == at_most or (result % one == 0 and result % other == 0)
+  claim if one == 1 and other == 1 { result == 1 }
+
   factor = other / one.gcd(other)
   if one > at_most / factor { at_most } else { one * factor }
 }
