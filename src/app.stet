@@ -49,7 +49,6 @@ table Mistake     | message: Str {
 
 pub type App {
   pub readonly sheet: Sheet,
-  // This is counted again whenever the sheet changes.
   pub readonly tally: Frozen<Tally>,
   pub readonly layer: Size = 0,
   pub readonly frame: Frames = 1,
@@ -65,6 +64,8 @@ pub type App {
   undoable: List<Version> = [],
   redoable: List<Version> = [],
 }
+  // The counts are never out of date.
+  claim @tally.is_of(@sheet)
 
 // A sheet, and where the cursor was on it.
 type Version { sheet: Frozen<Sheet>, layer: Size, frame: Frames }
@@ -83,7 +84,6 @@ pub fn App.selection(self) -> (Frames, Frames) {
 }
 
 pub fn App.run(edit self, command: Command) {
-  before = @version()
   @refusal = none
   @try_command(command) catch e {
     @refusal = match e {
@@ -92,13 +92,21 @@ pub fn App.run(edit self, command: Command) {
       LayerRefusal(reason) => wording.layer_refusal(reason)
     }
   }
+}
 
-  if @sheet == before.sheet.value { return }
-  @tally = Frozen.of(Tally.new(@sheet))
-  if command is not :undo | :redo {
-    @undoable.push(before)
-    @redoable.clear()
-  }
+// Every change to the sheet goes through here, except for undo and redo. `change` also gets the
+// index of the cursor's layer.
+fn App.change_sheet<E>(edit self, change: fn(edit Sheet, Size) fails E) {
+  var changed = copy @sheet
+  change(edit changed, @layer)
+  if changed == @sheet { return }
+  @undoable.push(@version())
+  @redoable.clear()
+  @set_sheet(changed)
+}
+
+fn App.set_sheet(edit self, take current: Sheet) {
+  (@tally, @sheet) = (Frozen.of(Tally.new(current)), current)
 }
 
 fn App.version(self) -> Version {
@@ -108,7 +116,8 @@ fn App.version(self) -> Version {
 // Returns the version that it replaces.
 fn App.restore(edit self, version: Version) -> Version {
   current = @version()
-  (@sheet, @layer, @frame, @mark) = (version.sheet.value, version.layer, version.frame, none)
+  @set_sheet(version.sheet.value)
+  (@layer, @frame, @mark) = (version.layer, version.frame, none)
   current
 }
 
@@ -129,15 +138,15 @@ fn App.try_command(edit self, command: Command) {
     :nest => @nest()
     :unnest => @apply(:unnest(@frame))
     :add_layer => {
-      @sheet.add_layer(@layer, names.new_layer(@sheet))
+      @change_sheet((edit shot, layer) => shot.add_layer(layer, names.new_layer(shot)))
       @go_to_layer(@layer)
     }
     :remove_layer => {
-      @sheet.remove_layer(@layer)
+      @change_sheet((edit shot, layer) => shot.remove_layer(layer))
       @go_to_layer(@layer)
     }
     :restack(by) => {
-      @sheet.restack(@layer, by)
+      @change_sheet((edit shot, layer) => shot.restack(layer, by))
       @layer += by
     }
     :undo => {
@@ -155,7 +164,7 @@ fn App.try_command(edit self, command: Command) {
   }
 }
 
-fn App.apply(edit self, move: Move) { @sheet.apply(@layer, move) }
+fn App.apply(edit self, move: Move) { @change_sheet((edit shot, layer) => shot.apply(layer, move)) }
 
 // The selection moves with its holds, so that pressing the key again moves the same ones.
 fn App.shift(edit self, by: Nudge) {
@@ -188,10 +197,11 @@ fn App.answer(edit self, typed: Str) {
   name = Name.of(typed) else return
   match question {
     :drawing => @apply(:expose(@frame, names.as_spelled(name, @tally.drawings)))
-    :layer_name => @sheet.rename_layer(@layer, name)
+    :layer_name => @change_sheet((edit shot, layer) => shot.rename_layer(layer, name))
     :shot_length => {
       number = typed.to_int() else fail Mistake.bad_length
-      @sheet.set_length(Frames.of(number) else fail Mistake.bad_length)
+      length = Frames.of(number) else fail Mistake.bad_length
+      @change_sheet((edit shot, _) => shot.set_length(length))
       @go_to(@frame)
       @mark = none
     }

@@ -28,6 +28,8 @@ pub fn write<E>(shot: Sheet, print: fn(Str) fails E) {
 }
 
 fn write_frames<E>(shot: Sheet, counted: Tally, print: fn(Str) fails E) {
+  proved require counted.is_of(shot)
+
   number_width = max("{shot.length}".size, "Frame".size)
   widths = shot.layers.map(layer => column_width(layer))
   names = shot.layers.map(layer => "  {layer.name}")

@@ -10,13 +10,20 @@ pub data Picture { number: Size, first_frame: Int }
 // A picture is known by its drawings, from front to back.
 pub type Tally { pub readonly drawings: Set<Text>, pictures: Map<List<Text>, Picture> = Map() }
 
+// Whether this has exactly the drawings and the pictures of this sheet.
+pub spec fn Tally.is_of(self, shot: Sheet) -> Bool {
+  lists_pictures(@pictures, shot, shot.length + 1) and every name: Text {
+    @drawings.has(name) == any layer in shot.layers { layer.lane.has_drawing(name) }
+  }
+}
+
 pub fn Tally.new(counted: Sheet) -> Tally {
   claim every name: Text {
     result.drawings.has(name) == any layer in counted.layers { layer.lane.has_drawing(name) }
   }
 
   claim result.picture_count() == pictures_before(counted, counted.length + 1)
-  claim lists_pictures(result.pictures, counted, counted.length + 1)
+  claim result.is_of(counted)
 
   Tally { drawings: counted.drawings(), pictures: find_pictures(counted) }
 }
@@ -25,6 +32,14 @@ pub fn Tally.picture_count(self) -> Size { @pictures.size }
 
 // Returns none for a frame that's blank on every layer.
 pub fn Tally.picture_at(self, counted: Sheet, frame: Int) -> Picture? {
+  proved require @is_of(counted)
+  claim (result is none) == counted.shown_at(frame).is_empty()
+  claim if result is some(picture) {
+    counted.shown_at(picture.first_frame) == counted.shown_at(frame)
+      and is_new_picture(counted, picture.first_frame)
+      and picture.number == pictures_before(counted, picture.first_frame) + 1
+  }
+
   @pictures.get(counted.picture_at(frame))
 }
 

@@ -8,6 +8,11 @@ import ./wording
 
 // This runs again after every key, so it changes the state only inside a handler.
 pub fn show(edit app: App, title: Str) {
+  // The totals are those of the sheet that's being edited.
+  claim old app.shows_help or any ui.label(text) returned _ {
+    text == wording.totals((old app).sheet, (old app).tally.value)
+  }
+
   if app.shows_help { return help(edit app) }
   ui.row(gap: 3, () => {
     ui.label(wording.totals(app.sheet, app.tally.value), style: Style { bold: true })

@@ -27,6 +27,9 @@ pub table layer_refusal(reason: LayerRefusal) -> Text {
 }
 
 pub fn totals(shot: Sheet, counted: Tally) -> Text {
+  // Whatever shows these totals has to prove that they aren't out of date.
+  proved require counted.is_of(shot)
+
   [
     shot.length.with_noun("frame", "frames"),
     counted.drawings.size.with_noun("drawing", "drawings"),
