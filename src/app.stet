@@ -1,4 +1,6 @@
 // The state of the editor, and what each command does to it. It knows nothing about the screen.
+part app_promises
+
 import unicode
 import ./lane { Frames, Lane, Move, Name, Nudge, Refusal }
 import ./names
@@ -84,6 +86,22 @@ pub fn App.selection(self) -> (Frames, Frames) {
 }
 
 pub fn App.run(edit self, command: Command) {
+  // A command that's refused leaves the sheet and its history alone.
+  claim if @refusal is not none { has_same_work(old self, self) }
+
+  // Any other keeps every pin but the one that it takes off, unless it goes back or forward in the
+  // history.
+  claim if @refusal is none and command is not :undo | :redo {
+    keeps_every_pin(old self, @sheet, command)
+  }
+
+  claim if @refusal is none { follows_history(old self, self, command) }
+  claim if command is :undo { (@refusal is none) == (old @undoable.size > 0) }
+  claim if command is :redo { (@refusal is none) == (old @redoable.size > 0) }
+
+  // Restacking changes nobody's timing.
+  claim if command is :restack(_) { is_permutation(@sheet.layers, old @sheet.layers) }
+
   @refusal = none
   @try_command(command) catch e {
     @refusal = match e {

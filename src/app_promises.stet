@@ -1,0 +1,58 @@
+// What a command may do to the sheet and to its history.
+part of app
+
+spec fn has_same_work(was: App, now: App) -> Bool {
+  now.sheet == was.sheet and now.undoable == was.undoable and now.redoable == was.redoable
+}
+
+// Each pinned pose is still pinned to its frame, on the same layer.
+spec fn keeps_every_pin(was: App, now: Sheet, command: Command) -> Bool {
+  every index, layer in was.sheet.layers {
+    every hold in layer.lane.holds {
+      if hold.is_pinned and not unpins(was, command, index, hold) {
+        place_after(was, command, index) is some(place)
+          and 0 <= place < now.layers.size
+          and now.layers[place].lane.has_pin_of(hold)
+      }
+    }
+  }
+}
+
+spec fn unpins(was: App, command: Command, index: Int, hold: lane.Hold) -> Bool {
+  command is :toggle_pin and index == was.layer and hold.start <= was.frame < hold.end()
+}
+
+// Where the layer at this index is in the stack after a command, or none if that deletes it.
+spec fn place_after(was: App, command: Command, index: Int) -> Int? {
+  match command {
+    :add_layer if index >= was.layer => index + 1
+    :remove_layer if index == was.layer => none
+    :remove_layer if index > was.layer => index - 1
+    :restack(by) if index == was.layer => index + by
+    :restack(by) if index == was.layer + by => was.layer
+    else => index
+  }
+}
+
+// Each change can be undone, and ends what could be redone. Undo and redo bring back exactly the
+// sheet that was stored, and store the one that they replace.
+spec fn follows_history(was: App, now: App, command: Command) -> Bool {
+  match command {
+    :undo => has_on_top(was.undoable, now.sheet, now.undoable)
+      and has_on_top(now.redoable, was.sheet, was.redoable)
+    :redo => has_on_top(was.redoable, now.sheet, now.redoable)
+      and has_on_top(now.undoable, was.sheet, was.undoable)
+    else => if now.sheet == was.sheet {
+      has_same_work(was, now)
+    } else {
+      has_on_top(now.undoable, was.sheet, was.undoable) and now.redoable.is_empty()
+    }
+  }
+}
+
+// Whether `versions` is `rest` with a version of this sheet after it.
+spec fn has_on_top(versions: [Version], top: Sheet, rest: [Version]) -> Bool {
+  versions.size == rest.size + 1
+    and versions[..rest.size] == rest
+    and versions[rest.size].sheet.value == top
+}
