@@ -4,12 +4,12 @@ import ./lane { Move, Nudge }
 import ./sheet { Sheet }
 import ./tally { Tally }
 
-const length = 9
+pub const length = 9
 
-type Spot = Int where 1 <= it <= length
-type Drawing = a | b | c
+pub type Spot = Int where 1 <= it <= length
+pub type Drawing = a | b | c
 
-type Step =
+pub type Step =
   | expose(Spot, Drawing)
   | clear(Spot)
   | toggle_pin(Spot)
@@ -21,7 +21,7 @@ type Step =
 
 // A hold repeats `shows` from its first frame. `pass` has the slots that a cycle was made from,
 // and is shared, or each level of nesting would multiply the model's size.
-data Piece {
+pub data Piece {
   id: Int,
   shows: List<Text?>,
   pass: Frozen<Slots>? = none,
@@ -30,7 +30,7 @@ data Piece {
 }
 
 // Each frame's slot has the hold that covers it. Slots count from 0.
-type Slots = List<Piece?>
+pub type Slots = List<Piece?>
 
 fn id_at(slots: Slots, at: Int) -> Int? { (try slots.get(at))?.id }
 fn first_of(slots: Slots, id: Int) -> Int? { slots.find_where(slot => slot?.id == id) }
@@ -54,7 +54,7 @@ fn paint(edit slots: Slots, from: Int, end: Int, piece: Piece?) {
 }
 
 // Whether no pinned pose has moved, and no hold has too few frames. Only the hold `erased` may go.
-fn is_fair(was: Slots, now: Slots, erased: Int?) -> Bool {
+pub fn is_fair(was: Slots, now: Slots, erased: Int?) -> Bool {
   was.filter_map(slot => slot).all(piece => {
     frames = now.count(slot => slot?.id == piece.id)
     is_on_time = not piece.is_pinned or first_of(now, piece.id) == first_of(was, piece.id)
@@ -63,7 +63,7 @@ fn is_fair(was: Slots, now: Slots, erased: Int?) -> Bool {
 }
 
 // Returns none for a step that's refused. New holds take ids from `id` up.
-fn model_step(was: Slots, step: Step, id: Int) -> Slots? {
+pub fn model_step(was: Slots, step: Step, id: Int) -> Slots? {
   var now = copy was, erased: Int? = none
   match step {
     :expose(spot, drawing) => {
@@ -90,7 +90,7 @@ fn model_step(was: Slots, step: Step, id: Int) -> Slots? {
     :resize(spot, is_longer) => {
       piece = try was[spot - 1]
       end = end_of(was, spot - 1)
-      if is_longer and end == length { return none }
+      if is_longer and end == was.size { return none }
       if is_longer { now[end] = piece } else { now[end - 1] = free_to_move(was, end) }
     }
     :fill(spot) => {
@@ -117,7 +117,7 @@ fn free_to_move(slots: Slots, at: Int) -> Piece? {
 }
 
 fn is_fixed(slots: Slots, at: Int) -> Bool {
-  at == length or (slots[at] is some(piece) and piece.is_pinned)
+  at == slots.size or (slots[at] is some(piece) and piece.is_pinned)
 }
 
 fn shifted_later(was: Slots, from: Int, end: Int) -> Slots? {
@@ -177,7 +177,7 @@ fn unnested(was: Slots, at: Int) -> Slots? {
   now
 }
 
-fn nudge(is_later: Bool) -> Nudge {
+pub fn nudge(is_later: Bool) -> Nudge {
   if is_later { 1 } else { -1 }
 }
 
@@ -194,10 +194,11 @@ fn real_move(step: Step) -> Move {
   }
 }
 
-fn expect_same(real: Sheet, lanes: [Slots]) {
+pub fn expect_same(real: Sheet, counted: Tally, lanes: [Slots]) {
+  expect real.layers.size == lanes.size and real.length == lanes[0].size
   for index, slots in lanes {
     real_lane = real.layers[index].lane
-    expect List.filled_by(length, at => real_lane.drawing_at(at + 1).map(name => Text(name)))
+    expect List.filled_by(slots.size, at => real_lane.drawing_at(at + 1).map(name => Text(name)))
       == shown(slots)
     for hold in real_lane.holds {
       piece = slots[hold.start - 1] else panic("the model has a blank here")
@@ -207,9 +208,8 @@ fn expect_same(real: Sheet, lanes: [Slots]) {
     }
   }
 
-  counted = Tally.new(real)
   var drawings = Set<Text>(), pictures = List<List<Text>>()
-  for at in 0..length {
+  for at in 0..real.length {
     picture = lanes.filter_map(slots => shown(slots)[at])
     drawings.extend(picture)
     if not picture.is_empty() { _ = pictures.push_unique(picture) }
@@ -232,42 +232,47 @@ fn compare(steps: [(Bool, Step)]) {
       expect real.apply(index, real_move(step)) fails _
     }
 
-    expect_same(real, lanes)
+    expect_same(real, Tally.new(real), lanes)
   }
 }
 
 test "a sheet agrees with the model" (steps: List<(Bool, Step)>) { compare(steps) }
 
-// Random steps seldom build a crowded lane, so this starts from one and tries every move on it.
+// Random steps seldom build a crowded lane, so some tests start from this one.
+pub const crowd: List<Step> = [
+  :expose(1, :a),
+  :expose(2, :b),
+  :nest(1, 2),
+  :expose(4, :c),
+  :clear(5),
+  :expose(6, :a),
+  :expose(8, :b),
+]
+
+pub fn every_move() -> List<Step> {
+  var moves = List<Step>()
+  for one in 1..=length {
+    moves.extend([
+      :expose(one, :c),
+      :clear(one),
+      :resize(one, true),
+      :resize(one, false),
+      :fill(one),
+      :unnest(one),
+    ])
+
+    for other in one..=length {
+      moves.extend([:shift(one, other, true), :shift(one, other, false), :nest(one, other)])
+    }
+  }
+
+  moves
+}
+
 test "every move on a crowded lane agrees with the model" {
-  crowd: List<Step> = [
-    :expose(1, :a),
-    :expose(2, :b),
-    :nest(1, 2),
-    :expose(4, :c),
-    :clear(5),
-    :expose(6, :a),
-    :expose(8, :b),
-  ]
-
   for pin in [1, 4, 6, 8] {
-    for one in 1..=length {
-      var moves: List<Step> = [
-        :expose(one, :c),
-        :clear(one),
-        :resize(one, true),
-        :resize(one, false),
-        :fill(one),
-        :unnest(one),
-      ]
-
-      for other in one..=length {
-        moves.extend([:shift(one, other, true), :shift(one, other, false), :nest(one, other)])
-      }
-
-      for move in moves {
-        compare((crowd + [:toggle_pin(pin), move]).map(step => (false, step)))
-      }
+    for move in every_move() {
+      compare((crowd + [:toggle_pin(pin), move]).map(step => (false, step)))
     }
   }
 }

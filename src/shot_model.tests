@@ -1,0 +1,137 @@
+// Extends the frame-by-frame model to a whole shot, whose length and layers change between moves.
+// The real side is driven by the commands that keys send.
+import ./app { App, Command }
+import ./model { Slots, Spot, Step, crowd, every_move, expect_same, is_fair, model_step, nudge }
+import ./sheet { Sheet }
+
+// As with the cursor, a layer or a frame that's past the last means the last.
+type Place = Int where 0 <= it <= 3
+
+type Action =
+  | move(Place, Step)
+  | set_length(Spot)
+  | add_layer(Place)
+  | remove_layer(Place)
+  | restack(Place, Bool)
+
+// Returns none for an action that's refused.
+fn model_action(was: List<Slots>, action: Action, id: Int) -> List<Slots>? {
+  var now = copy was
+  last = was.size - 1
+  match action {
+    :move(place, step) => {
+      layer = min(place, last)
+      now[layer] = try model_step(was[layer], within(step, was[layer].size), id)
+    }
+    :set_length(length) => for layer, slots in was {
+      now[layer] = List.filled_by(length, at => slots[min(at, slots.size - 1)])
+      if not is_fair(slots, now[layer], none) { return none }
+    }
+    :add_layer(place) => now.insert(min(place, last), List.filled(was[0].size, none))
+    :remove_layer(place) => {
+      removed = now.remove(min(place, last))
+      if now.is_empty() or removed.any(slot => slot?.is_pinned == true) { return none }
+    }
+    :restack(place, is_backward) => {
+      layer = min(place, last)
+      other = layer + nudge(is_backward)
+      if other < 0 or other > last { return none }
+      now.swap(layer, other)
+    }
+  }
+
+  now
+}
+
+fn within(step: Step, length: Spot) -> Step {
+  match step {
+    :expose(spot, drawing) => :expose(min(spot, length), drawing)
+    :clear(spot) => :clear(min(spot, length))
+    :toggle_pin(spot) => :toggle_pin(min(spot, length))
+    :shift(one, other, is_later) => :shift(min(one, length), min(other, length), is_later)
+    :resize(spot, is_longer) => :resize(min(spot, length), is_longer)
+    :fill(spot) => :fill(min(spot, length))
+    :nest(one, other) => :nest(min(one, length), min(other, length))
+    :unnest(spot) => :unnest(min(spot, length))
+  }
+}
+
+fn commands_for(action: Action) -> List<Command> {
+  match action {
+    :move(place, step) => to_layer(place) + move_commands(step)
+    :set_length(length) => [:ask(:shot_length), :answer("{length}")]
+    :add_layer(place) => to_layer(place) + [:add_layer]
+    :remove_layer(place) => to_layer(place) + [:remove_layer]
+    :restack(place, is_backward) => to_layer(place) + [:restack(nudge(is_backward))]
+  }
+}
+
+fn move_commands(step: Step) -> List<Command> {
+  match step {
+    :expose(spot, drawing) => to_frame(spot) + [:ask(:drawing), :answer(drawing.name)]
+    :clear(spot) => to_frame(spot) + [:clear]
+    :toggle_pin(spot) => to_frame(spot) + [:toggle_pin]
+    :shift(one, other, is_later) => marking(one, other) + [:shift(nudge(is_later))]
+    :resize(spot, is_longer) => to_frame(spot) + [:resize(nudge(is_longer))]
+    :fill(spot) => to_frame(spot) + [:fill]
+    :nest(one, other) => marking(one, other) + [:nest]
+    :unnest(spot) => to_frame(spot) + [:unnest]
+  }
+}
+
+fn to_layer(place: Place) -> List<Command> { List.filled(place, Command.step_layer(1)) }
+fn to_frame(spot: Spot) -> List<Command> { [:first_frame, :step(spot - 1)] }
+fn marking(one: Spot, other: Spot) -> List<Command> { to_frame(one) + [:mark] + to_frame(other) }
+
+// The editor and the model, after the same actions.
+type Pair { app: App, lanes: List<Slots>, actions: Int = 0 }
+
+fn Pair.act(edit self, action: Action) {
+  // Each action starts from the front layer, with nothing marked.
+  for _ in @lanes { @app.run(:step_layer(-1)) }
+  for command in commands_for(action) { @app.run(command) }
+
+  next = model_action(@lanes, action, @actions)
+  expect (@app.refusal is none) == (next is not none)
+  if next is some(lanes) { @lanes = lanes }
+  @actions += 1
+  expect_same(@app.sheet, @app.tally.value, @lanes)
+}
+
+// A crowded lane, behind one that has a cycle to the end of the shot.
+fn crowded_shot() -> Pair {
+  blank: Slots = List.filled(model.length, none)
+  var pair = Pair { app: App.new(Sheet.new(model.length, "back")), lanes: [blank] }
+  for step in crowd { pair.act(:move(0, step)) }
+  pair.act(:add_layer(0))
+  for step in [Step.expose(2, :c), :expose(3, :a), :nest(2, 4)] { pair.act(:move(0, step)) }
+  pair
+}
+
+test "a shot agrees with the model as its length and its layers change" (actions: List<Action>) {
+  var pair = crowded_shot()
+  for action in actions { pair.act(action) }
+}
+
+test "every move agrees with the model after each change to the shot" {
+  var pair = crowded_shot()
+  pair.act(:move(1, :toggle_pin(4)))
+  pair.act(:move(1, each(Step.clear(8), :toggle_pin(8))))
+  pair.act(
+    each(
+      Action.set_length(5),
+      :set_length(6),
+      :set_length(8),
+      :add_layer(0),
+      :remove_layer(0),
+      :remove_layer(1),
+      :restack(0, true),
+    )
+  )
+
+  for move in every_move() {
+    var tried = copy pair
+    tried.act(:move(1, move))
+    tried.act(:set_length(model.length))
+  }
+}
