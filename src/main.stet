@@ -29,8 +29,8 @@ const save_interval = 250ms
 type Failure { message: LogLine }
 
 // `kept` is the last sheet that needs no saving, so a new file is only made once there's a change.
-// The sample has no file.
-type Editor { app: App, file: SheetFile?, kept: Sheet, save_error: Text? = none }
+// It's none if a failed save has replaced that one. The sample has no file.
+type Editor { app: App, file: SheetFile?, kept: Sheet?, save_error: Text? = none }
 
 fn open(path: Path) -> (SheetFile?, Sheet?) {
   {
@@ -46,11 +46,14 @@ fn open(path: Path) -> (SheetFile?, Sheet?) {
   }
 }
 
-fn Editor.has_changes(self) -> Bool { @app.sheet != @kept }
+fn Editor.has_changes(self) -> Bool { @kept != @app.sheet or @file?.is_in_doubt() == true }
 
 fn Editor.save_changes(edit self) {
-  if not @has_changes() { return }
-  if edit @file is some(file) { file.save(@app.sheet) }
+  if edit @file is some(file) {
+    if file.settle_failed_save() { @kept = none }
+    if @kept != @app.sheet { file.save(@app.sheet) }
+  }
+
   @kept = @app.sheet
 }
 

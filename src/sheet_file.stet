@@ -3,8 +3,9 @@ import file_changes { Snapshot }
 import json
 import ./sheet { Sheet }
 
-// `seen` is what the file held when it was last read or written.
-pub type SheetFile { path: Path, seen: Frozen<Snapshot> }
+// `seen` is what the file held when it was last read or written. A save can fail after it has
+// replaced the file, so `unconfirmed` is what the file may hold instead.
+pub type SheetFile { path: Path, seen: Frozen<Snapshot>, unconfirmed: Frozen<Snapshot>? = none }
 
 pub fn SheetFile.open(path: Path) -> SheetFile {
   SheetFile { path, seen: Frozen.of(file_changes.snapshot(path)) }
@@ -19,8 +20,22 @@ pub fn SheetFile.contents(self) -> Sheet? { json.decode_saved<Sheet>(try @seen.b
 // Fails if something else has changed the file, so as not to erase that work.
 pub fn SheetFile.save(edit self, current: Sheet) {
   text = to_json(current)
+  attempt = Frozen.of(Snapshot { bytes: copy text.bytes })
+  @unconfirmed = attempt
   @seen.replace_if_unchanged(@path, text)
-  @seen = Frozen.of(Snapshot { bytes: text.into_bytes() })
+  (@seen, @unconfirmed) = (attempt, none)
+}
+
+pub fn SheetFile.is_in_doubt(self) -> Bool { @unconfirmed is not none }
+
+// Returns true if a save that failed did replace the file. The next save then doesn't take that for
+// somebody else's work.
+pub fn SheetFile.settle_failed_save(edit self) -> Bool {
+  attempt = @unconfirmed else return false
+  was_replaced = file_changes.snapshot(@path).bytes == attempt.bytes
+  if was_replaced { @seen = attempt }
+  @unconfirmed = none
+  was_replaced
 }
 
 pub fn to_json(current: Sheet) -> Text {

@@ -43,3 +43,41 @@ test "a crash or a failing disk leaves a whole sheet, from before a change or af
     expect saved == sheet_of(["a--b"]) or (code != 0 and saved == sheet_of(["a-b-"]))
   })
 }
+
+test "a change that's undone isn't left in the file, even if its save seemed to fail"
+    with scenarios {
+  scenarios.run(program.main, autostart: false, () => {
+    scenarios.write_file("shot.json", to_json(sheet_of(["a-b-"])))
+    var code: Int? = none
+    simulate(() => {
+      editor = start_command("shot.json", has_terminal: true)
+      _ = shows(editor, "Frame")
+      for key in ["+", "u", "q"] {
+        editor.type_text(key)
+        _ = tasks.sleep(1s)
+      }
+
+      code = editor.wait_for_exit(1m)
+    })
+
+    saved = json.decode_saved<Sheet>(read_file("shot.json") else panic("the file is gone"))
+    expect saved == sheet_of(["a-b-"]) or (code != 0 and saved == sheet_of(["a--b"]))
+  })
+}
+
+test "saving carries on after a save that replaced the file and then failed" with scenarios {
+  (key, strip) = each(("j", "a--b"), ("u", "a-b-"), ("p", "A--b"))
+  scenarios.run(program.main, autostart: false, () => {
+    scenarios.write_file("shot.json", to_json(sheet_of(["a-b-"])))
+    simulate(replay: "error(Disk.close, 1, failed(other))", () => {
+      editor = start_command("shot.json", has_terminal: true)
+      expect shows(editor, "Frame")
+      editor.type_text("+")
+      expect shows(editor, "Not saved")
+      editor.type_text("{key}q")
+      expect editor.wait_for_exit(1m) == 0
+    })
+
+    expect read_file("shot.json") == to_json(sheet_of([strip]))
+  })
+}
