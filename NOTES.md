@@ -23,7 +23,7 @@ SPEC.md is a short brief, so these were decided without the owner.
 - A cycle's pass runs from the start of the first marked hold to the last marked frame, and repeats up to the next hold. It may stop partway through a repeat, but a move that leaves it less than one whole pass is refused.
 - A cycle moves, stretches and is pinned as one hold, and always begins with its first drawing. So only the first of the holds that are nested may be pinned.
 - Unnesting leaves one pass, and the frames of the repeats become blank. That's how to change a cycle's own timing.
-- Cycles nest at most 64 deep, since a much deeper sheet couldn't be read back from its file.
+- Cycles nest at most 64 deep, since a much deeper sheet couldn't be read back from its file. A file that was nested deeper by hand still opens if it can be read at all.
 - A new sheet has 48 frames, and a second is 24. When the length changes, a hold that lasted to the old end lasts to the new one.
 - A drawing is known by its name, on every layer. A typed name that differs from one on the sheet only in case means that drawing. Names in a file are compared exactly.
 - Undo goes back to the start of the session, and takes back pins like any other change.

@@ -24,7 +24,9 @@ Options is cli.Cli { file as "FILE" }
 
 // How long the program has to finish after a signal such as SIGTERM.
 const time_to_stop = 5s
-const save_interval = 250ms
+
+// This leaves time for the write itself, within the quarter of a second that NOTES.md promises.
+const save_interval = 200ms
 
 type Failure { message: LogLine }
 

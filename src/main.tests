@@ -76,6 +76,20 @@ test "a file can be written by hand" {
   expect saved_strips() == [".a.a"]
 }
 
+test "a file that's nested deeper by hand is refused, or else can be saved and read back" {
+  var content = Text(`{"drawing":"a"}`), opened = 0
+  for _ in 1..=100 {
+    content = cycle(1, hold(1, 1, content))
+    Fs.files["shot.json"] = file_with(hold(1, 4, content)).into_bytes()
+    (_, saved) = open("shot.json") catch _ { continue }
+    shot = saved else panic("the file is there")
+    expect json.decode_saved<Sheet>(sheet_file.to_json(shot)) == shot
+    opened += 1
+  }
+
+  expect max_cycle_depth <= opened < 100
+}
+
 test "a file that breaks a rule is refused, and left alone" {
   contents = each(
     Text("shopping list"),
@@ -91,6 +105,9 @@ test "a file that breaks a rule is refused, and left alone" {
     file_with(hold(1, 4, cycle(2, ""))),
     file_with(hold(1, 4, cycle(2, hold(2, 1)))),
     file_with(hold(1, 4, cycle(2, hold(1, 3)))),
+    file_with(
+      hold(1, 4, cycle(2, `{"start":1,"frames":1,"content":{"drawing":"a"},"is_pinned":true}`))
+    ),
   )
 
   Fs.files["shot.json"] = copy contents.bytes

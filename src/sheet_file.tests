@@ -81,3 +81,35 @@ test "saving carries on after a save that replaced the file and then failed" wit
     expect read_file("shot.json") == to_json(sheet_of([strip]))
   })
 }
+
+test "a change is saved within a quarter of a second, even while keys keep coming" with scenarios {
+  scenarios.run(program.main, autostart: false, () => {
+    scenarios.write_file("shot.json", to_json(sheet_of(["a-b-"])))
+    editor = start_command("shot.json", has_terminal: true)
+    expect shows(editor, "Frame")
+    editor.type_text("+")
+    for key in "jkjkj".chars {
+      _ = tasks.sleep(50ms)
+      editor.type_text("{key}")
+    }
+
+    expect read_file("shot.json") == to_json(sheet_of(["a--b"]))
+  })
+}
+
+test "a file that something else has changed is left alone, and the screen says so" with scenarios {
+  (keys, code) = each(("q", 1), ("uq", 0))
+  scenarios.run(program.main, autostart: false, () => {
+    scenarios.write_file("shot.json", to_json(sheet_of(["a-b-"])))
+    editor = start_command("shot.json", has_terminal: true)
+    expect shows(editor, "Frame")
+    scenarios.write_file("shot.json", to_json(sheet_of(["z---"])))
+    editor.type_text("+")
+    expect shows(editor, "Not saved")
+
+    _ = tasks.sleep(1s)  // The save is tried again meanwhile.
+    editor.type_text(keys)
+    expect editor.wait_for_exit(5s) == code
+    expect read_file("shot.json") == to_json(sheet_of(["z---"]))
+  })
+}

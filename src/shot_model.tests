@@ -1,8 +1,10 @@
 // Extends the frame-by-frame model to a whole shot, whose length and layers change between moves.
 // The real side is driven by the commands that keys send.
+import json
 import ./app { App, Command }
 import ./model { Slots, Spot, Step, crowd, every_move, expect_same, is_fair, model_step, nudge }
 import ./sheet { Sheet }
+import ./sheet_file
 
 // As with the cursor, a layer or a frame that's past the last means the last.
 type Place = Int where 0 <= it <= 3
@@ -111,6 +113,7 @@ fn crowded_shot() -> Pair {
 test "a shot agrees with the model as its length and its layers change" (actions: List<Action>) {
   var pair = crowded_shot()
   for action in actions { pair.act(action) }
+  expect json.decode_saved<Sheet>(sheet_file.to_json(pair.app.sheet)) == pair.app.sheet
 }
 
 test "every move agrees with the model after each change to the shot" {
