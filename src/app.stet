@@ -99,6 +99,11 @@ pub fn App.run(edit self, command: Command) {
   claim if command is :undo { (@refusal is none) == (old @undoable.size > 0) }
   claim if command is :redo { (@refusal is none) == (old @redoable.size > 0) }
 
+  // A new drawing isn't taken for one that's already on the sheet.
+  claim if command is :new_drawing and @refusal is none {
+    @lane().shown_at(@frame) is some(name) and not (old @tally).drawings.has(name)
+  }
+
   // Restacking changes nobody's timing.
   claim if command is :restack(_) { is_permutation(@sheet.layers, old @sheet.layers) }
 

@@ -8,6 +8,9 @@ const digits = ascii_set("0123456789")
 // Returns a name for a new drawing. It continues the lane's series, so B3 is followed by B4, and a
 // blank lane starts a series of its own.
 pub fn new_drawing(drawn_on: Lane, frame: Int, used: Set<Text>) -> Name {
+  // Otherwise two drawings would be counted as one.
+  claim not used.has(result)
+
   taken = Set.of(used.map(name => unicode.name_key(name)))
   nearest = drawn_on.holds.last_where(hold => hold.start <= frame) else drawn_on.holds.first()
   series = if nearest is some(hold) { series_of(hold.content.pose()) } else { new_series(taken) }
@@ -57,4 +60,9 @@ test "a new drawing continues the series of the hold before it" {
   drawn_on.expose(6, "7")
   expect new_drawing(drawn_on, 1, used) == "é3" and new_drawing(drawn_on, 5, used) == "é3"
   expect new_drawing(drawn_on, 6, used) == "1"
+}
+
+test "once every letter has a series, a blank lane shares the first" {
+  used = Set.of("ABCDEFGHIJKLMNOPQRSTUVWXYZ".char_list().map(letter => "{letter}1"))
+  expect new_drawing(Lane.new(9), 1, used) == "A2"
 }
