@@ -9,6 +9,17 @@ proof fn opens_on_its_pose(lane: Lane, index: Int) {
   if lane.holds[index].content is :cycle(pass) { opens_on_its_pose(pass, 0) }
 }
 
+// Wherever a hold's pin is kept, its first frame shows the drawing that it did before.
+pub proof fn kept_pin_is_on_time(was: Lane, now: Lane, index: Size) {
+  require index < was.holds.size and now.has_pin_of(was.holds[index])
+  claim now.drawing_at(was.holds[index].start) == was.drawing_at(was.holds[index].start)
+
+  opens_on_its_pose(was, index)
+  if now.holds.find_where(kept => kept.start == was.holds[index].start) is some(kept) {
+    opens_on_its_pose(now, kept)
+  }
+}
+
 // After any move that keeps the pins, each pinned frame shows the drawing that it did before.
 pub proof fn pinned_poses_are_on_time(was: Lane, now: Lane) {
   require keeps_pins(was, now)
