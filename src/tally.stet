@@ -24,6 +24,7 @@ pub fn Tally.new(counted: Sheet) -> Tally {
 
   claim result.picture_count() == pictures_before(counted, counted.length + 1)
   claim result.is_of(counted)
+  claim terminates
 
   Tally { drawings: counted.drawings(), pictures: find_pictures(counted) }
 }
@@ -90,6 +91,7 @@ fn add_pictures(
   proved require 1 <= span.start <= span.end <= counted.length + 1
   proved require lists_pictures(pictures, counted, span.start)
   claim lists_pictures(pictures, counted, span.end)
+  decreases max(max_pass, 0)
 
   var frame = span.start
   while frame < span.end {
@@ -99,6 +101,7 @@ fn add_pictures(
     for done, layer in counted.layers {
       invariant frame < end <= span.end and period >= 1 and longest >= 1
       invariant longest > 1 or period == 1
+      invariant longest <= max(max_pass, 1)
       invariant every i in 0..done { repeats(counted.layers[i].lane.value, frame, end, period) }
 
       rhythm = rhythm_at(layer.lane.value, frame, max_pass)
