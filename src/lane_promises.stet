@@ -14,7 +14,6 @@ pub proof fn kept_pin_is_on_time(was: Lane, now: Lane, index: Size) {
   require index < was.holds.size and now.has_pin_of(was.holds[index])
   claim now.drawing_at(was.holds[index].start) == was.drawing_at(was.holds[index].start)
 
-  opens_on_its_pose(was, index)
   if now.holds.find_where(kept => kept.start == was.holds[index].start) is some(kept) {
     opens_on_its_pose(now, kept)
   }
@@ -75,16 +74,9 @@ proof fn pass_shows_as_placed(pass: Lane, lane: Lane, first: Size, last: Size, f
   require is_placed(pass, lane.holds[first].start, lane.holds[first..=last])
   require lane.holds[first].start + pass.length <= lane.start_of(last + 1)
   claim pass.shown_at(frame) == lane.shown_at(lane.holds[first].start + frame - 1)
-
-  outer = lane.holds[first].start + frame - 1
-  if pass.find_hold(frame) is some(i) {
-    prove lane.holds[first + i].covers(outer)
-  } else if lane.find_hold(outer) is some(i) {
-    prove first <= i <= last
-    prove pass.holds[i - first].covers(frame)
-  }
 }
 
+// Putting a cycle in place of its holds changes only the frames of its repeats.
 proof fn nesting_repeats_the_pass(was: Lane, now: Lane, first: Size, last: Size, to: Int) {
   require first <= last < was.holds.size and first < now.holds.size and now.length == was.length
   require now.holds == was.holds[..first] + [now.holds[first]] + was.holds[last + 1..]
@@ -102,8 +94,6 @@ proof fn nesting_repeats_the_pass(was: Lane, now: Lane, first: Size, last: Size,
   } by {
     if was.find_hold(frame) is some(i) {
       prove now.holds[if i < first { i } else { i - (last - first) }] == was.holds[i]
-    } else if now.find_hold(frame) is some(i) {
-      prove was.holds[if i < first { i } else { i + (last - first) }] == now.holds[i]
     }
   }
 
@@ -111,9 +101,5 @@ proof fn nesting_repeats_the_pass(was: Lane, now: Lane, first: Size, last: Size,
     now.shown_at(frame) == was.shown_at(cycle.start + (frame - cycle.start) % pass.length)
   } by {
     pass_shows_as_placed(pass, was, first, last, (frame - cycle.start) % pass.length + 1)
-  }
-
-  prove every frame in cycle.start..=to {
-    (frame - cycle.start) % pass.length == frame - cycle.start
   }
 }

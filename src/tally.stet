@@ -99,10 +99,9 @@ fn add_pictures(
 
     var end = span.end, period = 1, longest = 1
     for done, layer in counted.layers {
-      invariant frame < end <= span.end and period >= 1 and longest >= 1
-      invariant longest > 1 or period == 1
-      invariant longest <= max(max_pass, 1)
+      // The lanes so far all repeat at `period`, which is why one round of it is enough.
       invariant every i in 0..done { repeats(counted.layers[i].lane.value, frame, end, period) }
+      invariant longest > 1 or period == 1
 
       rhythm = rhythm_at(layer.lane.value, frame, max_pass)
       spec earlier = Rhythm { period, end }

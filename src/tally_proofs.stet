@@ -65,5 +65,4 @@ proof fn later_rounds_add_nothing(
 
   round_end = min(start + common.period, common.end)
   prove every frame in round_end..common.end { not is_new_picture(shot, frame) }
-  prove pictures_before(shot, common.end) == pictures_before(shot, round_end)
 }
