@@ -34,27 +34,44 @@ A name starts a hold and `│` continues it, `×` starts a blank, `◆` is a pin
 On a new sheet, `njjnjjnjvgc` puts up three drawings on twos and cycles them to the end of the shot.
 
 ## What's proved
+Of the lanes:
 - Every lane's holds and blanks add up to exactly the length of the shot, and no frame has two holds.
-- After any move in a lane, or a change to the shot's length, each pinned frame is still pinned and shows the same drawing, unless the move was to pin or unpin. A layer with a pin can't be deleted.
 - Every drawing in a lane is seen in at least one frame, however deep in cycles it is. Shifting, stretching or shrinking holds keeps the same holds in the same order.
-- A move that's refused leaves the sheet as it was, and one that's made changes only its own lane.
+- Putting up a drawing or a blank leaves the lane's other holds as they were, and only cuts short or replaces the one on that frame. Pinning or unpinning changes that one pin and nothing else.
+- After nesting or unnesting, each hold of the first pass starts when it did and lasts as long, up to the end of the pass. The later frames of the cycle repeat that pass, or become blank, and every other frame shows what it did.
+- A move that's made changes only its own lane.
+
+Of every command that a key sends:
+- Each pinned pose is still pinned to its frame, on its layer, and shows the same drawing there. So a layer with a pin can't be deleted. The exceptions are the one pin that you take off, and undo and redo.
+- A command that's refused leaves the sheet, and what can be undone and redone, as they were.
+- Each change can be undone. Undo and redo bring back exactly the sheet that was there.
 - Restacking keeps every layer, with its timing.
+- A new drawing never has the name of one that's on the sheet.
+
+Of the counts:
 - The drawings that are counted are exactly those that some frame shows, each once.
+- So are the combined pictures, which are numbered in the order that they first appear. Counting them always ends, though there's no bound on how long it takes.
+- The totals and the pictures' numbers that go to the screen and the printout are those of the current sheet.
+
+The proofs start at a command, and stop at the numbers that are handed over to be drawn. They don't say that the program never panics.
 
 ## What's only tested
-- That each fair move is allowed, and just how its neighbors give way. These are compared with a frame-by-frame model.
-- The count of combined pictures, which is compared with a look at every frame.
-- The keys, the screen, undo, the printout, and that the counts are redone after each change.
-- Saving, including a crash, a full disk, and two editors on one file.
+- That each fair command is allowed and acts on the holds under the cursor or the mark, and just how their neighbors give way. These are compared with a frame-by-frame model, which also changes the shot's length and adds, deletes and restacks layers.
+- Which command each key sends, where the cursor goes, and how the screen and the printout are worded and laid out.
+- That cycles nest at most 64 deep, and that a typed name matches a drawing in any case.
+- Saving and reading back, including how soon it happens, a crash, a full or failing disk, and two editors on one file.
 
-A file is checked against the rules each time that it's read, and refused if it breaks one.
+## What's checked as it runs
+A file is refused if a lane doesn't fit the shot, two holds overlap, or a drawing would never be seen. That a cycle's pass starts with a drawing and has no pins is checked whenever one is read or made.
 
 ## The code
 | In src/ | What it has |
 |-|-|
 | lane.stet and its parts, lane_*.stet | One lane: its holds, cycles, moves and rules |
-| sheet.stet, tally.stet | The stack of layers, and the counts |
-| app.stet, names.stet | The cursor, the commands and undo, and the names of new drawings |
+| sheet.stet | The stack of layers |
+| tally.stet, tally_proofs.stet | The counts, and why the frames that they skip can show nothing new |
+| app.stet, app_promises.stet, names.stet | The cursor, the commands and undo, the rules that they keep, and the names of new drawings |
 | view.stet, grid.stet, keys.stet | The screen and its keys |
 | printout.stet, marks.stet, wording.stet | The printed sheet, and the marks and words that it shares with the screen |
 | main.stet, sheet_file.stet, sample.stet | The command line, saving, and the sample shot |
+| model.tests, shot_model.tests | The frame-by-frame model, of a lane and of a whole shot |
