@@ -113,3 +113,14 @@ test "a file that something else has changed is left alone, and the screen says 
     expect read_file("shot.json") == to_json(sheet_of(["z---"]))
   })
 }
+
+test "a change is saved before Ctrl-Z suspends the editor" with scenarios {
+  scenarios.run(program.main, autostart: false, () => {
+    scenarios.write_file("shot.json", to_json(sheet_of(["a-b-"])))
+    editor = start_command("shot.json", has_terminal: true)
+    expect shows(editor, "Frame")
+    editor.type_text("+\x1a")
+    _ = tasks.sleep(1s)
+    expect read_file("shot.json") == to_json(sheet_of(["a--b"]))
+  })
+}
