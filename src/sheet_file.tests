@@ -1,9 +1,12 @@
 // Runs the real program on a simulated machine, beside other copies of itself and among faults.
 import sim
 import tasks
+import extra/term_ui as ui
 import server/scenarios { HostProcess, becomes_true, read_file, start_command }
+import ./app { App }
 import ./main as program
 import ./strips { sheet_of }
+import ./view
 
 fn shows(editor: HostProcess, text: Str) -> Bool {
   becomes_true(5s, () => editor.terminal_output().contains(text))
@@ -122,5 +125,53 @@ test "a change is saved before Ctrl-Z suspends the editor" with scenarios {
     editor.type_text("+\x1a")
     _ = tasks.sleep(1s)
     expect read_file("shot.json") == to_json(sheet_of(["a--b"]))
+  })
+}
+
+type Departure = walk_away | suspend | interrupt | terminate | hang_up
+
+fn depart(editor: HostProcess, departure: Departure) {
+  match departure {
+    :walk_away => {}
+    :suspend => editor.type_text("\x1a")
+    :interrupt => editor.type_text("\x03")
+    :terminate => editor.signal(:term)
+    :hang_up => editor.signal(:hup)
+  }
+}
+
+// The sheet that these keys make, with no file and no timers.
+fn after_typing(opened: Sheet, typed: Str) -> Sheet {
+  var app = App.new(opened), session = ui.Session.new((80, 24))
+  session.send_keys(typed)
+  _ = session.render((edit provider) => with ui.View = edit provider { view.show(edit app, "") })
+  app.sheet
+}
+
+// Some of these leave a question or the list of keys open.
+const editing_keys = "+-JKnxpuUjk?r\r"
+
+test "however the editor is left, the file has every change" (strokes: List<(u8, u8)>)
+    with scenarios {
+  departure = each(Departure.all)
+  scenarios.run(program.main, autostart: false, () => {
+    opened = sheet_of(["a-b-"])
+    scenarios.write_file("shot.json", to_json(opened))
+    editor = start_command("shot.json", has_terminal: true)
+    expect shows(editor, "Frame")
+
+    // Even the shortest run has a change to lose.
+    var typed = "+"
+    editor.type_text(typed)
+    for (choice, pause) in strokes {
+      key = "{Char(editing_keys[choice % editing_keys.size])}"
+      editor.type_text(key)
+      typed.add(key)
+      _ = tasks.sleep(Duration.from_ms(1 + Int(pause)))
+    }
+
+    depart(editor, departure)
+    _ = tasks.sleep(250ms)
+    expect read_file("shot.json") == to_json(after_typing(opened, typed))
   })
 }
