@@ -60,13 +60,21 @@ fn Editor.save_changes(edit self) {
 }
 
 // Editing goes on after a save fails, and the save is tried again.
+fn Editor.try_to_save(edit self) {
+  @save_error = none
+  @save_changes() catch e { @save_error = "{e}" }
+}
+
 fn autosave(edit editor: Editor) {
   if not editor.has_changes() { return }
   if editor.save_error is some(problem) { view.warning("Not saved: {problem}") }
-  if ui.every("save", save_interval) {
-    editor.save_error = none
-    editor.save_changes() catch e { editor.save_error = "{e}" }
-  }
+  if ui.every("save", save_interval) { editor.try_to_save() }
+
+  // No timer runs while the program is suspended. The key is passed on, so it still suspends.
+  ui.intercept_keys(event => {
+    if event is :key(:char('z'), :ctrl) { editor.try_to_save() }
+    false
+  })
 }
 
 // Takes over the terminal, runs the view until it ends, and then puts the terminal back.

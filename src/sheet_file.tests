@@ -160,14 +160,13 @@ test "however the editor is left, the file has every change" (strokes: List<(u8,
     editor = start_command("shot.json", has_terminal: true)
     expect shows(editor, "Frame")
 
-    // Even the shortest run has a change to lose.
-    var typed = "+"
-    editor.type_text(typed)
-    for (choice, pause) in strokes {
+    // Even the shortest run starts with a change. Each key has time to be read before a signal.
+    var typed = ""
+    for (choice, pause) in [(u8(0), u8(0))] + strokes {
       key = "{Char(editing_keys[choice % editing_keys.size])}"
       editor.type_text(key)
       typed.add(key)
-      _ = tasks.sleep(Duration.from_ms(1 + Int(pause)))
+      _ = tasks.sleep(Duration.from_ms(20 + Int(pause)))
     }
 
     depart(editor, departure)
