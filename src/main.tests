@@ -115,6 +115,13 @@ test "a file that breaks a rule is refused, and left alone" {
   expect Log.lines.any(line => line.contains("doesn't hold a valid sheet"))
 }
 
+test "a name in a sheet that can't be saved sends no command to the terminal" {
+  Fs.files["shot.json"] = file_with(hold(1, 2, `{"drawing":"\u009b2J"}`)).into_bytes()
+  Fs.free_bytes = 0
+  expect run_typing("+q") == 1 and Stdout.out.contains(`"frames": 3`)
+  expect not Stdout.out.contains("\u{9b}")
+}
+
 test "it says so if there's no terminal" {
   Terminal.attached = false
   expect main() == 1 and Log.lines.any(line => line.contains("can't use the terminal"))
