@@ -122,6 +122,34 @@ test "a name in a sheet that can't be saved sends no command to the terminal" {
   expect not Stdout.out.contains("\u{9b}")
 }
 
+fn unsafe_chars() -> List<Char> {
+  var found = List<Char>()
+  for code in 0..0x110000 {
+    if Char.of(u32(code)) is some(c) and c.is_unsafe_to_print() { found.push(c) }
+  }
+
+  found
+}
+
+const every_unsafe_char = unsafe_chars()
+
+test "no name reaches the terminal with an unsafe character, and the rescued JSON keeps it" {
+  run_as_written()
+  name = "{each(every_unsafe_char)}@@"
+  var shot = Sheet.new(2, name)
+  shot.apply(0, :expose(1, name))
+  Fs.files["shot.json"] = sheet_file.to_json(shot).into_bytes()
+
+  // The screen, the printout, and the JSON of a sheet that can't be saved.
+  expect run_typing("pP") == 0
+  Fs.free_bytes = 0
+  expect run_typing("pq") == 1
+  expect Stdout.out.contains("@@") and not Stdout.out.contains(name)
+
+  start = Stdout.out.find_bytes("\{\n") else panic("no JSON was printed")
+  expect json.decode_saved<Sheet>(Stdout.out[start..]) == shot
+}
+
 test "it says so if there's no terminal" {
   Terminal.attached = false
   expect main() == 1 and Log.lines.any(line => line.contains("can't use the terminal"))
