@@ -95,7 +95,7 @@ fn run_on_screen(edit editor: Editor) -> ui.Ending {
 
 fn save_or_print(edit editor: Editor) {
   editor.save_changes() catch e {
-    Console.print(sheet_file.to_json(editor.app.sheet))
+    Console.print(sheet_file.to_printable_json(editor.app.sheet))
     fail Failure { message: "can't save the sheet, so its file's text is printed above: {e}" }
   }
 }

@@ -42,3 +42,18 @@ pub fn to_json(current: Sheet) -> Text {
   compact = json.encode_deep(current) catch _ { panic("max_cycle_depth keeps a sheet shallow") }
   json.pretty(compact) + "\n"
 }
+
+// The same JSON, for a terminal. JSON only has to escape the ASCII controls, so this escapes the
+// rest of what a name could use to send commands. Its only line breaks are between values.
+pub fn to_printable_json(current: Sheet) -> Text {
+  var printable = ""
+  for char in to_json(current).chars {
+    if char == '\n' or not char.is_unsafe_to_print() {
+      printable.push_char(char)
+    } else {
+      for unit in "{char}".to_utf16() { printable.add("\\u{unit.hex(4)}") }
+    }
+  }
+
+  printable
+}
