@@ -55,6 +55,11 @@ test "a cycle has an arrow at the start of each pass" {
   expect shows("nc", ["Press v on the first frame of the cycle,"])
 }
 
+test "a drawing is still named five cycles deep" {
+  screen = screen_after("njnvkc{"vjc".repeat(4)}g")
+  expect screen[3].contains("A1") and screen[4].contains("A2")
+}
+
 test "the totals and each frame's picture follow every change" {
   expect shows("", ["48 frames · 0 drawings · 0 pictures"])
   expect shows("najnjx", ["48 frames · 2 drawings · 2 pictures"])
