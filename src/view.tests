@@ -1,4 +1,6 @@
 // A Session runs the view with no terminal.
+import ./lane { Move, max_cycle_depth }
+import ./printout
 import ./sample
 import ./sheet { Sheet }
 import ./tally { Tally }
@@ -58,6 +60,61 @@ test "a cycle has an arrow at the start of each pass" {
 test "a drawing is still named five cycles deep" {
   screen = screen_after("njnvkc{"vjc".repeat(4)}g")
   expect screen[3].contains("A1") and screen[4].contains("A2")
+}
+
+// Reads the first lane down these rows as an animator would, and returns each frame's drawing.
+fn read_lane(rows: [Str]) -> List<Text?> {
+  var drawings = List<Text?>(), current: Text? = none
+  for row in rows {
+    cell = row.words().filter(word => word is not "◆" | "↻" | "┊")[1]
+    match cell {
+      "│" | "·" => {}
+      "×" => current = none
+      else => current = cell
+    }
+
+    drawings.push(current)
+  }
+
+  drawings
+}
+
+type Depth = Int where 0 <= it <= max_cycle_depth
+
+// The widest of these take eight columns.
+const short_names = ["a", "Squash", "Walk_012", "走る走る"]
+
+test "the screen and the printout say which drawing is up in every frame, however deep" (
+  moves: List<(u8, u8, u8)>,
+  depth: Depth,
+) {
+  var shot = Sheet.new(12, "Layer 1")
+  shot.apply(0, :expose(1, "Walk_011"))
+  for (from, detail, kind) in moves {
+    frame = 1 + Int(from) % 12
+    move: Move = match kind % 4 {
+      0 => :expose(frame, short_names[detail % short_names.size])
+      1 => :nest(frame, frame + detail % 6)
+      2 => :clear(frame)
+      else => :toggle_pin(frame)
+    }
+
+    shot.apply(0, move) catch _ {}  // A refused move just leaves the sheet as it was.
+  }
+
+  for _ in 0..depth {
+    shot.apply(0, :nest(1, 12)) catch _ {}
+  }
+
+  expected = List.filled_by(12, at => shot.picture_at(at + 1).first().map(name => Text(name)))
+
+  var app = App.new(shot), session = ui.Session.new((80, 24))
+  screen = session.render((edit provider) => with ui.View = edit provider { show(edit app, "") })
+  expect read_lane(screen.text().lines()[3..15]) == expected
+
+  var printed = ""
+  printout.write(shot, line => printed.add("{line}\n"))
+  expect read_lane(printed.lines()[3..15]) == expected
 }
 
 test "the totals and each frame's picture follow every change" {
