@@ -29,3 +29,4 @@ SPEC.md is a short brief, so these were decided without the owner.
 - Undo goes back to the start of the session, and takes back pins like any other change.
 - A change is saved within a quarter of a second, and before Ctrl-Z suspends the editor. A new file is made at the first change. If a save fails, or something else has changed the file, the screen says so and the save is tried again, but never over someone else's change. A save that fails leaves the old sheet or the new one, and the next puts that right, even after an undo. If the sheet still isn't saved at the end, the sheet's JSON is printed and the exit code is 1.
 - A control character in a name is never sent to the terminal. The screen and the printout show a stand-in, and the JSON of an unsaved sheet has its escape.
+- A lane is 12 columns wide on the screen. The marks of inner cycles give way to a drawing's name, and a name of more than 10 columns, or 8 in a cycle, is cut. The printout has them all in full.

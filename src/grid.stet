@@ -70,7 +70,7 @@ fn draw_layer(edit canvas: Frame, app: App, window: Window, nth: Int) {
   (from, to) = app.selection()
   for row in 0..window.rows {
     frame = window.top_frame + row
-    text = marks.cell_text(layer.lane.value, frame, is_top_row: row == 0)
+    text = marks.cell_text(layer.lane.value, frame, is_top_row: row == 0, width: lane_width)
     is_selected = index == app.layer and from <= frame <= to
     style = Style { ..cell_style(layer.lane.value, frame), reverse: is_selected }
     canvas.put(left, heading_rows + row, fitted(text, lane_width), style)

@@ -10,9 +10,17 @@ pub const mark_width = 2
 // marks a pinned pose.
 //
 // The top row of a scrolled screen repeats the name, since the start of its hold is out of sight.
-pub fn cell_text(lane: Lane, frame: Int, is_top_row: Bool) -> Text {
+//
+// If the cell has a `width`, the marks of the inner cycles give way to the name.
+pub fn cell_text(lane: Lane, frame: Int, is_top_row: Bool, width: Size? = none) -> Text {
   pin = if is_pinned_at(lane, frame) { "◆" } else { " " }
-  "{pin} {cycle_marks(lane, frame)}{exposure_text(lane, frame, is_top_row)}"
+  exposure = exposure_text(lane, frame, is_top_row)
+  var cycles = cycle_marks(lane, frame)
+  if width is some(columns) {
+    cycles.truncate(max((columns - mark_width - tui.display_width(exposure)) / mark_width, 1))
+  }
+
+  "{pin} {cycles.join("")}{exposure}"
 }
 
 pub fn is_pinned_at(lane: Lane, frame: Int) -> Bool {
@@ -20,12 +28,12 @@ pub fn is_pinned_at(lane: Lane, frame: Int) -> Bool {
 }
 
 // A mark for each cycle that this frame is in, from the outside in. An arrow starts each pass.
-fn cycle_marks(lane: Lane, frame: Int) -> Text {
-  hold = lane.holds[lane.find_hold(frame) else return ""]
-  :cycle(pass) = hold.content else return ""
+fn cycle_marks(lane: Lane, frame: Int) -> List<Text> {
+  hold = lane.holds[lane.find_hold(frame) else return []]
+  :cycle(pass) = hold.content else return []
   inner_frame = hold.frame_in(pass, frame)
-  mark = if inner_frame == 1 { "↻" } else { "┊" }
-  "{mark} {cycle_marks(pass, inner_frame)}"
+  mark: Text = if inner_frame == 1 { "↻ " } else { "┊ " }
+  [mark] + cycle_marks(pass, inner_frame)
 }
 
 fn exposure_text(lane: Lane, frame: Int, is_top_row: Bool) -> Text {
