@@ -34,6 +34,11 @@ pub spec fn is_retiming(was: [Hold], now: [Hold]) -> Bool {
   }
 }
 
+// Each hold comes up on the frame that it did, whether or not it's pinned.
+pub spec fn keeps_starts(was: [Hold], now: [Hold]) -> Bool {
+  now.size == was.size and every i in 0..was.size { now[i].start == was[i].start }
+}
+
 // Moves the holds from `first` to `last` along the lane. The holds that touch them stretch or
 // shrink. If their end can't move, the last of them does that itself.
 pub fn Lane.shift(edit self, first: Size, last: Size, by: Nudge) {
@@ -104,14 +109,16 @@ pub fn Lane.resize(edit self, index: Size, by: Nudge) {
 pub fn Lane.fill(edit self, index: Size) {
   require index < @holds.size
 
-  claim is_retiming(old @holds, @holds)
+  claim is_retiming(old @holds, @holds) and keeps_starts(old @holds, @holds)
+  claim @holds[index].end() == @start_of(index + 1)
+  claim every i in 0..@holds.size { i == index or @holds[i] == (old @holds)[i] }
 
   @holds[index].frames = @start_of(index + 1) - @holds[index].start
 }
 
 // Changes the length of the lane. A hold that lasted to the old end lasts to the new one.
 pub fn Lane.set_length(edit self, length: Frames) {
-  claim is_retiming(old @holds, @holds)
+  claim is_retiming(old @holds, @holds) and keeps_starts(old @holds, @holds)
   claim if succeeds { @length == length }
   claim if length >= old @length { succeeds }
 

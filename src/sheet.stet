@@ -1,6 +1,6 @@
 // An exposure sheet: the layers of one shot, each with its lane.
 import json { Json }
-import ./lane { Frames, Lane, Move, Name, is_outcome, is_retiming, keeps_pins }
+import ./lane { Frames, Lane, Move, Name, is_outcome, is_retiming, keeps_pins, keeps_starts }
 
 // Lanes are shared, so a copy of a sheet is cheap however many holds it has.
 pub data Layer { name: Name, lane: Frozen<Lane> }
@@ -36,6 +36,7 @@ pub fn Sheet.apply(edit self, index: Size, move: Move) {
 
   claim @layers.size == old @layers.size
   claim every i in 0..@layers.size { i == index or @layers[i] == (old @layers)[i] }
+  claim @layers[index].name == (old @layers)[index].name
   claim move is :toggle_pin(_)
     or keeps_pins((old @layers)[index].lane.value, @layers[index].lane.value)
 
@@ -65,6 +66,11 @@ pub fn Sheet.set_length(edit self, length: Frames) {
       and is_retiming((old @layers)[i].lane.holds, @layers[i].lane.holds)
   }
 
+  claim every i in 0..@layers.size {
+    @layers[i].name == (old @layers)[i].name
+      and keeps_starts((old @layers)[i].lane.holds, @layers[i].lane.holds)
+  }
+
   @layers = @layers.map(layer => {
     var changed = copy layer.lane.value
     changed.set_length(length)
@@ -78,6 +84,9 @@ pub fn Sheet.rename_layer(edit self, index: Size, name: Name) {
   require index < @layers.size
 
   claim @layers.map(layer => layer.lane) == (old @layers).map(layer => layer.lane)
+  claim every i in 0..@layers.size {
+    @layers[i].name == if i == index { name } else { (old @layers)[i].name }
+  }
 
   @layers[index].name = name
 }
