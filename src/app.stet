@@ -104,6 +104,10 @@ pub fn App.run(edit self, command: Command) {
     @lane().shown_at(@frame) is some(name) and not (old @tally).drawings.has(name)
   }
 
+  // Looking around changes nothing, and no drawing is lost to a change of timing.
+  claim if command.only_looks() { has_same_work(old self, self) }
+  claim if command is :shift(_) | :resize(_) | :fill { retimes_one_lane(old self, @sheet) }
+
   // Restacking changes nobody's timing.
   claim if command is :restack(_) { is_permutation(@sheet.layers, old @sheet.layers) }
 

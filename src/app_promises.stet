@@ -5,6 +5,22 @@ spec fn has_same_work(was: App, now: App) -> Bool {
   now.sheet == was.sheet and now.undoable == was.undoable and now.redoable == was.redoable
 }
 
+spec fn Command.only_looks(self) -> Bool {
+  self is :step(_) | :first_frame | :last_frame | :previous_hold | :next_hold | :step_layer(_)
+    or self is :mark | :ask(_) | :cancel
+}
+
+// The cursor's lane has the same holds in the same order, and the other layers are as they were.
+spec fn retimes_one_lane(was: App, now: Sheet) -> Bool {
+  now.layers.size == was.sheet.layers.size and every index, layer in was.sheet.layers {
+    if index == was.layer {
+      lane.is_retiming(layer.lane.holds, now.layers[index].lane.holds)
+    } else {
+      now.layers[index] == layer
+    }
+  }
+}
+
 // Each pinned pose is still pinned to its frame, on the same layer.
 spec fn keeps_every_pin(was: App, now: Sheet, command: Command) -> Bool {
   every index, layer in was.sheet.layers {
