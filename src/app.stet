@@ -73,6 +73,8 @@ pub type App {
 type Version { sheet: Frozen<Sheet>, layer: Size, frame: Frames }
 
 pub fn App.new(take opened: Sheet) -> App {
+  claim result.has_cursor_on_sheet()
+
   App { tally: Frozen.of(Tally.new(opened)), sheet: opened }
 }
 
@@ -107,6 +109,9 @@ pub fn App.run(edit self, command: Command) {
   // Looking around changes nothing, and no drawing is lost to a change of timing.
   claim if command.only_looks() { has_same_work(old self, self) }
   claim if command is :shift(_) | :resize(_) | :fill { retimes_one_lane(old self, @sheet) }
+
+  // The screen and the next command look up the layer and the frame that the cursor is on.
+  claim if (old self).has_cursor_on_sheet() { @has_cursor_on_sheet() }
 
   // Restacking changes nobody's timing.
   claim if command is :restack(_) { is_permutation(@sheet.layers, old @sheet.layers) }

@@ -5,6 +5,19 @@ spec fn has_same_work(was: App, now: App) -> Bool {
   now.sheet == was.sheet and now.undoable == was.undoable and now.redoable == was.redoable
 }
 
+// The cursor and the mark are on the sheet, and so is the cursor that undo or redo would bring
+// back.
+spec fn App.has_cursor_on_sheet(self) -> Bool {
+  is_on(@sheet, @layer, @frame)
+    and is_on(@sheet, @layer, @mark else @frame)
+    and (every past in @undoable { is_on(past.sheet.value, past.layer, past.frame) })
+    and every next in @redoable { is_on(next.sheet.value, next.layer, next.frame) }
+}
+
+spec fn is_on(shot: Sheet, layer: Size, frame: Frames) -> Bool {
+  layer < shot.layers.size and frame <= shot.length
+}
+
 spec fn Command.only_looks(self) -> Bool {
   self is :step(_) | :first_frame | :last_frame | :previous_hold | :next_hold | :step_layer(_)
     or self is :mark | :ask(_) | :cancel
