@@ -39,13 +39,16 @@ Of the lanes:
 - Every drawing in a lane is seen in at least one frame, however deep in cycles it is. Shifting, stretching or shrinking holds keeps the same holds in the same order.
 - Putting up a drawing or a blank leaves the lane's other holds as they were, and only cuts short or replaces the one on that frame. Pinning or unpinning changes that one pin and nothing else.
 - After nesting or unnesting, each hold of the first pass starts when it did and lasts as long, up to the end of the pass. The later frames of the cycle repeat that pass, or become blank, and every other frame shows what it did.
-- A move that's made changes only its own lane.
+- A move that's made changes only its own lane. Filling a blank or changing the shot's length leaves each hold's first frame where it was.
 
 Of every command that a key sends:
 - Each pinned pose is still pinned to its frame, on its layer, and shows the same drawing there. So a layer with a pin can't be deleted. The exceptions are the one pin that you take off, and undo and redo.
 - A command that's refused leaves the sheet, and what can be undone and redone, as they were.
 - Each change can be undone. Undo and redo bring back exactly the sheet that was there.
+- Moving the cursor, marking, and opening a question or pressing Esc change nothing on the sheet.
+- Shifting, stretching or shrinking keeps the same holds in the same order in the cursor's lane, and leaves the other layers alone.
 - Restacking keeps every layer, with its timing.
+- The cursor and the mark stay on the sheet.
 - A new drawing never has the name of one that's on the sheet.
 
 Of the counts:
@@ -58,8 +61,9 @@ The proofs start at a command, and stop at the numbers that are handed over to b
 ## What's only tested
 - That each fair command is allowed and acts on the holds under the cursor or the mark, and just how their neighbors give way. These are compared with a frame-by-frame model, which also changes the shot's length and adds, deletes and restacks layers.
 - Which command each key sends, where the cursor goes, and how the screen and the printout are worded and laid out.
-- That cycles nest at most 64 deep, and that a typed name matches a drawing in any case.
-- Saving and reading back, including how soon it happens, a crash, a full or failing disk, and two editors on one file.
+- That each frame's drawing can be read from the screen and the printout, and that no name can send a command to the terminal.
+- That the editor nests cycles at most 64 deep, and that a typed name matches a drawing in any case.
+- Saving and reading back, including how soon it happens, Ctrl-Z and signals, a crash, a full or failing disk, and two editors on one file.
 
 ## What's checked as it runs
 A file is refused if a lane doesn't fit the shot, two holds overlap, or a drawing would never be seen. That a cycle's pass starts with a drawing and has no pins is checked whenever one is read or made.

@@ -5,8 +5,8 @@ import ./sheet { Sheet }
 
 const digits = ascii_set("0123456789")
 
-// Returns a name for a new drawing. It continues the lane's series, so B3 is followed by B4, and a
-// blank lane starts a series of its own.
+// Returns a name for a new drawing. It takes the lowest free number in the lane's series, so B1 and
+// B2 are followed by B3, and a blank lane starts a series of its own.
 pub fn new_drawing(drawn_on: Lane, frame: Int, used: Set<Text>) -> Name {
   // Otherwise two drawings would be counted as one.
   claim not used.has(result)
