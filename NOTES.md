@@ -3,14 +3,9 @@
 ## Open questions
 SPEC.md is a short brief, so these were decided without the owner.
 
-- **How far does a move reach?** Only to the holds that touch the moved one. A neighbor with no frame to spare refuses the move, and isn't pushed along. To move a run of drawings together, mark it first.
-- **What does a pin fix?** The frame on which a pose first appears. Its hold can still end sooner or later.
-- **When are two combined pictures the same?** When they have the same drawings in the same order from front to back, whichever layers those are on. A frame that's blank on every layer isn't counted as a picture.
-- **Does the order of the layers change during a shot?** No. One order holds for the whole shot.
 - **How long can a shot be?** There's no limit, and the pictures are counted before the next key is read, even Ctrl-C. With eight layers of cycles that stay out of step, that takes 0.05 s for ten minutes of film, and 3 s for a million frames. At a billion it uses gigabytes and the editor has to be killed, which leaves the last sheet that was saved. A longest shot, such as an hour, would end that.
 - **Which name does a new drawing get?** The lowest number that's free in the series of the hold before it. So if B3 is the only B, the next is B1, and walk_01 is followed by walk_1. The alternative is to count on from that hold, and keep its zeros.
 - **Should a lane widen for a long name?** It stays 12 columns wide, so walk_left_01 and walk_left_02 look the same on the screen until the cursor is on them. Wider lanes would leave room for fewer layers.
-- **Should a file that's nested more than 64 deep be refused?** One that was nested by hand opens up to 84 deep, and can be edited and saved. Refusing it would make the limit the same everywhere, but lock its owner out.
 
 ## Rules that must always hold
 1. Every lane adds up to exactly the length of the shot, blanks included.
@@ -21,17 +16,21 @@ SPEC.md is a short brief, so these were decided without the owner.
 6. Changing which layer is in front changes nobody's timing.
 
 ## Other rules
+- A move reaches only the holds that touch the moved one. A neighbor with no frame to spare refuses the move, and isn't pushed along. To move a run of drawings together, mark it first.
+- A pin fixes the frame on which a pose first appears. Its hold can still end sooner or later.
+- Two combined pictures are the same when they have the same drawings in the same order from front to back, whichever layers those are on. A frame that's blank on every layer isn't counted as a picture.
+- One order of the layers holds for the whole shot.
 - A shifted hold keeps its length, and a hold that touches it stretches or shrinks. Where it ends on a pinned pose or with the shot, it stretches or shrinks itself.
 - Shortening the hold before a pinned pose leaves a blank. Lengthening it into the pose is refused.
 - A drawing that's put up lasts to the end of the hold or the blank that was there. On a hold's first frame, that replaces the hold, and `x` erases it, even if it's a cycle. Both are refused if it's pinned.
 - A cycle's pass runs from the start of the first marked hold to the last marked frame, and repeats up to the next hold. It may stop partway through a repeat, but a move that leaves it less than one whole pass is refused.
 - A cycle moves, stretches and is pinned as one hold, and always begins with its first drawing. So only the first of the holds that are nested may be pinned.
 - Unnesting leaves one pass, and the frames of the repeats become blank. That's how to change a cycle's own timing.
-- Cycles nest at most 64 deep, since a much deeper sheet couldn't be read back from its file.
+- Cycles nest at most 64 deep, since a much deeper sheet couldn't be read back from its file. A file that was nested deeper by hand still opens, up to 84 deep, and can be edited and saved.
 - Alt and a letter is read as Esc and then that letter, so it closes a question and runs the letter's command.
 - A new sheet has 48 frames, and a second is 24. When the length changes, a hold that lasted to the old end lasts to the new one.
 - A drawing is known by its name, on every layer. A typed name that differs from one on the sheet only in case means that drawing. Names in a file are compared exactly.
-- Undo goes back to the start of the session, and takes back pins like any other change.
+- Undo goes back to the start of the session, without a limit, and takes back pins like any other change.
 - A change is saved within a quarter of a second, and before Ctrl-Z suspends the editor. On a very large sheet it takes longer, since the save waits for the keys that were already typed. A new file is made at the first change. If a save fails, or finds that something else has changed the file, the screen says so and the save is tried again, but never over someone else's change. A save that fails leaves the old sheet or the new one, and the next puts that right, even after an undo. If the sheet still isn't saved at the end, the sheet's JSON is printed and the exit code is 1.
 - A control character in a name is never sent to the terminal. The screen and the printout show a stand-in, and the JSON of an unsaved sheet has its escape.
 - A lane is 12 columns wide on the screen. The marks of inner cycles give way to a drawing's name, and a name of more than 10 columns, or 8 in a cycle, is cut. The printout has them all in full.
