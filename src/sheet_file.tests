@@ -174,3 +174,39 @@ test "however the editor is left, the file has every change" (strokes: List<(u8,
     expect read_file("shot.json") == to_json(after_typing(opened, typed))
   })
 }
+
+test "quitting prints a saved sheet whose file has since been replaced or deleted" with scenarios {
+  left: Text? = each(some(Text("\{}")), none)
+  scenarios.run(program.main, autostart: false, () => {
+    editor = start_command("shot.json", has_terminal: true)
+    expect shows(editor, "Frame")
+    editor.type_text("n")
+    expect becomes_true(1s, () => read_file("shot.json") is not none)
+    _ = tasks.sleep(1s)
+
+    match left {
+      some(text) => scenarios.write_file("shot.json", text)
+      none => scenarios.remove_file("shot.json")
+    }
+
+    editor.type_text("q")
+    expect editor.wait_for_exit(5s) == 1 and read_file("shot.json") == left
+    expect editor.terminal_output().contains(`"drawing": "A1"`)
+    why = if left is none { "deleted" } else { "changed" }
+    expect editor.terminal_output().contains("something else has {why} the file")
+  })
+}
+
+test "after only looking, quitting is quiet even if the file is gone" with scenarios {
+  scenarios.run(program.main, autostart: false, () => {
+    scenarios.write_file("shot.json", to_json(sheet_of(["a-b-"])))
+    editor = start_command("shot.json", has_terminal: true)
+    expect shows(editor, "Frame")
+    editor.type_text("jj")
+    scenarios.remove_file("shot.json")
+    editor.type_text("q")
+    expect editor.wait_for_exit(5s) == 0 and read_file("shot.json") is none
+    expect not editor.terminal_output().contains(`"layers"`)
+    expect not editor.terminal_output().contains("lanes:")
+  })
+}
