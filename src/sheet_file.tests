@@ -210,3 +210,64 @@ test "after only looking, quitting is quiet even if the file is gone" with scena
     expect not editor.terminal_output().contains("lanes:")
   })
 }
+
+// What the animator does, and what something else does to the file meanwhile.
+type Incident = pin | draw | undo | look | pause | spoil | swap_sheet | reformat | delete
+type Incidents = List<Incident> where it.size <= 12
+
+table key_for(incident: Incident) -> Str {
+  :pin  => "p"
+  :draw => "n"
+  :undo => "u"
+  :look => "j"
+  else  => ""
+}
+
+fn sheet_in_file() -> Sheet? {
+  json.decode_saved<Sheet>(try read_file("shot.json")) catch _ { none }
+}
+
+fn disturb_file(incident: Incident) {
+  match incident {
+    :pin | :draw | :undo | :look | :pause => {}
+    :spoil => scenarios.write_file("shot.json", "\{}")
+    :swap_sheet => scenarios.write_file("shot.json", to_json(sheet_of(["z---"])))
+    :reformat => if read_file("shot.json") is some(text) {
+      scenarios.write_file("shot.json", text.replace("\n", " "))
+    }
+    :delete => if read_file("shot.json") is not none { scenarios.remove_file("shot.json") }
+  }
+}
+
+test "after a change, the exit code is 0 if the file holds the sheet, and otherwise it's printed" (
+  incidents: Incidents,
+  is_new: Bool,
+  prints: Bool,
+) with scenarios {
+  scenarios.run(program.main, autostart: false, () => {
+    opened = if is_new { Sheet.new(48, "Layer 1") } else { sheet_of(["a-b-"]) }
+    if not is_new { scenarios.write_file("shot.json", to_json(opened)) }
+    editor = start_command("shot.json", has_terminal: true)
+    expect shows(editor, "Frame")
+
+    var typed = "", has_changed = false, is_disturbed = false
+    for incident in incidents {
+      editor.type_text(key_for(incident))
+      typed.add(key_for(incident))
+      if after_typing(opened, typed) != opened { has_changed = true }
+      disturb_file(incident)
+      if incident is :spoil | :swap_sheet | :reformat | :delete { is_disturbed = true }
+      _ = tasks.sleep(if incident is :pause { 1s } else { 30ms })
+    }
+
+    found = read_file("shot.json")
+    editor.type_text(if prints { "P" } else { "q" })
+    code = editor.wait_for_exit(5s)
+    mine = after_typing(opened, typed)
+    is_lost = has_changed and sheet_in_file() != mine
+    expect code == if is_lost { 1 } else { 0 }
+    expect editor.terminal_output().replace("\r", "").contains(to_json(mine)) == is_lost
+    if is_lost { expect is_disturbed }
+    if is_lost or not has_changed { expect read_file("shot.json") == found }
+  })
+}
