@@ -14,6 +14,7 @@ SPEC.md is a short brief, so these were decided without the owner.
 4. A move that's refused changes nothing.
 5. A drawing is counted once, however often I reuse it, and so is a combined picture.
 6. Changing which layer is in front changes nobody's timing.
+7. If I changed a sheet that has a file, and the program ends with exit code 0, the file holds my sheet.
 
 ## Other rules
 - A move reaches only the holds that touch the moved one. A neighbor with no frame to spare refuses the move, and isn't pushed along. To move a run of drawings together, mark it first.
@@ -31,6 +32,7 @@ SPEC.md is a short brief, so these were decided without the owner.
 - A new sheet has 48 frames, and a second is 24. When the length changes, a hold that lasted to the old end lasts to the new one.
 - A drawing is known by its name, on every layer. A typed name that differs from one on the sheet only in case means that drawing. Names in a file are compared exactly.
 - Undo goes back to the start of the session, without a limit, and takes back pins like any other change.
-- A change is saved within a quarter of a second, and before Ctrl-Z suspends the editor. On a very large sheet it takes longer, since the save waits for the keys that were already typed. A new file is made at the first change. If a save fails, or finds that something else has changed the file, the screen says so and the save is tried again, but never over someone else's change. A save that fails leaves the old sheet or the new one, and the next puts that right, even after an undo. If the sheet still isn't saved at the end, the sheet's JSON is printed and the exit code is 1.
+- A change is saved within a quarter of a second, and before Ctrl-Z suspends the editor. On a very large sheet it takes longer, since the save waits for the keys that were already typed. A new file is made at the first change. If a save fails, or finds that something else has changed the file, the screen says so and the save is tried again, but never over someone else's change. A save that fails leaves the old sheet or the new one, and the next puts that right, even after an undo.
+- After any change, even one that was undone, the file is read again at the end. If the sheet can't be saved, or the file no longer holds it, the sheet's JSON is printed with the reason, the exit code is 1, and what something else did to the file is left alone. The same sheet in another layout of JSON counts as held. After only looking, the file isn't checked.
 - A control character in a name is never sent to the terminal. The screen and the printout show a stand-in, and the JSON of an unsaved sheet has its escape.
 - A lane is 12 columns wide on the screen. The marks of inner cycles give way to a drawing's name, and a name of more than 10 columns, or 8 in a cycle, is cut. The printout has them all in full.

@@ -81,6 +81,9 @@ pub fn App.new(take opened: Sheet) -> App {
 // The lane that the cursor is in.
 pub fn App.lane(self) -> read Lane { @sheet.layers[@layer].lane.value }
 
+// Whether the sheet has been changed since it was opened, even if that has been undone.
+pub fn App.has_been_edited(self) -> Bool { not @undoable.is_empty() or not @redoable.is_empty() }
+
 // Returns the first and the last selected frame. With no mark, both are the cursor's.
 pub fn App.selection(self) -> (Frames, Frames) {
   mark = @mark else @frame
@@ -100,6 +103,9 @@ pub fn App.run(edit self, command: Command) {
   claim if @refusal is none { follows_history(old self, self, command) }
   claim if command is :undo { (@refusal is none) == (old @undoable.size > 0) }
   claim if command is :redo { (@refusal is none) == (old @redoable.size > 0) }
+
+  // No change is forgotten when it comes to saving, and nothing else is taken for one.
+  claim @has_been_edited() == ((old self).has_been_edited() or @sheet != old @sheet)
 
   // A new drawing isn't taken for one that's already on the sheet.
   claim if command is :new_drawing and @refusal is none {

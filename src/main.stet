@@ -30,8 +30,8 @@ const save_interval = 200ms
 
 type Failure { message: LogLine }
 
-// `kept` is the last sheet that needs no saving, so a new file is only made once there's a change.
-// It's none if a failed save has replaced that one. The sample has no file.
+// `kept` is the sheet that was last read from the file or saved in it. It's none if there's no file
+// yet, or if a failed save has replaced that sheet. The sample has no file.
 type Editor { app: App, file: SheetFile?, kept: Sheet?, save_error: Text? = none }
 
 fn open(path: Path) -> (SheetFile?, Sheet?) {
@@ -48,7 +48,10 @@ fn open(path: Path) -> (SheetFile?, Sheet?) {
   }
 }
 
-fn Editor.has_changes(self) -> Bool { @kept != @app.sheet or @file?.is_in_doubt() == true }
+// A new file is only made once there's a change.
+fn Editor.has_changes(self) -> Bool {
+  @app.has_been_edited() and (@kept != @app.sheet or @file?.is_in_doubt() == true)
+}
 
 fn Editor.save_changes(edit self) {
   if edit @file is some(file) {
@@ -94,7 +97,13 @@ fn run_on_screen(edit editor: Editor) -> ui.Ending {
 }
 
 fn save_or_print(edit editor: Editor) {
-  editor.save_changes() catch e {
+  if not editor.app.has_been_edited() { return }
+
+  // Something else may have replaced or deleted the file since the last save.
+  {
+    editor.save_changes()
+    if editor.file is some(file) { file.confirm_holds(editor.app.sheet) }
+  } catch e {
     Console.print(sheet_file.to_printable_json(editor.app.sheet))
     fail Failure { message: "can't save the sheet, so its file's text is printed above: {e}" }
   }
@@ -106,8 +115,9 @@ fn print_sheet(shot: Sheet) {
   }
 }
 
-fn edit_sheet(file: SheetFile?, opened: Sheet) -> u8 {
-  var editor = Editor { app: App.new(opened), file, kept: opened }
+fn edit_sheet(file: SheetFile?, saved: Sheet?) -> u8 {
+  opened = saved else Sheet.new(2 * frames_per_second, "Layer 1")
+  var editor = Editor { app: App.new(opened), file, kept: saved }
   ending = run_on_screen(edit editor) catch e {
     save_or_print(edit editor)
     fail Failure { message: "can't use the terminal: {e}" }
@@ -133,7 +143,7 @@ fn run(options: Options) -> u8 {
     return 0
   }
 
-  edit_sheet(file, saved else Sheet.new(2 * frames_per_second, "Layer 1"))
+  edit_sheet(file, saved)
 }
 
 fn main() -> u8 {

@@ -33,6 +33,10 @@ test "no file is made until something changes" {
   expect run_typing("jjq") == 0 and not Fs.files.has("shot.json")
 }
 
+test "a new file is made even if its first change is undone at once" {
+  expect run_typing("nuq") == 0 and saved_strips() == [".".repeat(48)]
+}
+
 test "Ctrl-C isn't a success, but the work is saved" {
   expect run_typing("L2\r\ra\r\x03") == 130 and saved_strips() == ["a-"]
 }

@@ -26,6 +26,20 @@ pub fn SheetFile.save(edit self, current: Sheet) {
   (@seen, @unconfirmed) = (attempt, none)
 }
 
+// What has become of a file that no longer holds its sheet.
+pub type Loss = deleted | changed
+
+Loss is Shown {
+  fn text(self) -> LogLine { "something else has {@name} the file" }
+}
+
+// Reads the file again, and fails unless it holds this sheet, however that's laid out.
+pub fn SheetFile.confirm_holds(self, current: Sheet) {
+  bytes = file_changes.snapshot(@path).bytes else fail Loss.deleted
+  found = json.decode_saved<Sheet>(bytes) catch _ { fail Loss.changed }
+  if found != current { fail Loss.changed }
+}
+
 pub fn SheetFile.is_in_doubt(self) -> Bool { @unconfirmed is not none }
 
 // Returns true if a save that failed did replace the file. The next save then doesn't take that for

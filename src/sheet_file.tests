@@ -101,7 +101,7 @@ test "a change is saved within a quarter of a second, even while keys keep comin
 }
 
 test "a file that something else has changed is left alone, and the screen says so" with scenarios {
-  (keys, code) = each(("q", 1), ("uq", 0))
+  keys = each("q", "uq")
   scenarios.run(program.main, autostart: false, () => {
     scenarios.write_file("shot.json", to_json(sheet_of(["a-b-"])))
     editor = start_command("shot.json", has_terminal: true)
@@ -112,7 +112,7 @@ test "a file that something else has changed is left alone, and the screen says 
 
     _ = tasks.sleep(1s)  // The save is tried again meanwhile.
     editor.type_text(keys)
-    expect editor.wait_for_exit(5s) == code
+    expect editor.wait_for_exit(5s) == 1
     expect read_file("shot.json") == to_json(sheet_of(["z---"]))
   })
 }
