@@ -37,3 +37,32 @@ test "a new drawing goes past the names on any layer, in any case, and fills a g
 test "a new drawing goes past the drawings of a cycle" {
   expect after_typing("njjnjjnjvgc{"j".repeat(12)}n").picture_at(13) == ["A4"]
 }
+
+// Three spellings of one series, with numbers on both sides of 10 and of 100.
+table Series | text: Str {
+  lower      | "é2_"
+  upper      | "É2_"
+  decomposed | "e\u{301}2_"
+}
+
+type Number = Int where 0 <= it <= 120
+type Digits = Int where 1 <= it <= 4
+type Offset = Int where -3 <= it <= 6
+
+test "a new drawing has the next number that's free, with as many digits" (
+  series: Series,
+  number: Number,
+  width: Digits,
+  others: List<(Series, Offset)>,
+) {
+  name: Name = "{series.text}{number.zero_pad(width)}"
+  var drawn_on = Lane.new(2), used = Set.of([Text(name)])
+  drawn_on.expose(1, name)
+  for (spelling, offset) in others {
+    used.add("{spelling.text}{max(number + offset, 0).zero_pad(width)}")
+  }
+
+  var expected = number + 1
+  while others.any(((_, offset)) => number + offset == expected) { expected += 1 }
+  expect new_drawing(drawn_on, 2, used) == "{series.text}{expected.zero_pad(width)}"
+}
