@@ -4,7 +4,6 @@
 SPEC.md is a short brief, so these were decided without the owner.
 
 - **How long can a shot be?** There's no limit, and the pictures are counted before the next key is read, even Ctrl-C. With eight layers of cycles that stay out of step, that takes 0.05 s for ten minutes of film, and 3 s for a million frames. At a billion it uses gigabytes and the editor has to be killed, which leaves the last sheet that was saved. A longest shot, such as an hour, would end that.
-- **Which name does a new drawing get?** The lowest number that's free in the series of the hold before it. So if B3 is the only B, the next is B1, and walk_01 is followed by walk_1. The alternative is to count on from that hold, and keep its zeros.
 - **Should a lane widen for a long name?** It stays 12 columns wide, so walk_left_01 and walk_left_02 look the same on the screen until the cursor is on them. Wider lanes would leave room for fewer layers.
 
 ## Rules that must always hold
@@ -15,6 +14,7 @@ SPEC.md is a short brief, so these were decided without the owner.
 5. A drawing is counted once, however often I reuse it, and so is a combined picture.
 6. Changing which layer is in front changes nobody's timing.
 7. If I changed a sheet that has a file, and the program ends with exit code 0, the file holds my sheet.
+8. A new drawing never takes the name of one that's on the sheet.
 
 ## Other rules
 - A move reaches only the holds that touch the moved one. A neighbor with no frame to spare refuses the move, and isn't pushed along. To move a run of drawings together, mark it first.
@@ -30,6 +30,7 @@ SPEC.md is a short brief, so these were decided without the owner.
 - Cycles nest at most 64 deep, since a much deeper sheet couldn't be read back from its file. A file that was nested deeper by hand still opens, up to 84 deep, and can be edited and saved.
 - Alt and a letter is read as Esc and then that letter, so it closes a question and runs the letter's command.
 - A new sheet has 48 frames, and a second is 24. When the length changes, a hold that lasted to the old end lasts to the new one.
+- `n` counts on from the hold at or before the cursor, or else the lane's first, and in a cycle from its first drawing. It adds one to the number at the end of that name, keeps at least as many digits, and goes on past every name that's on the sheet, in any case, on any layer. A name with no number counts as 0, and a number may have any length. A blank lane starts its own series, with the first letter whose 1 is free, or else shares A.
 - A drawing is known by its name, on every layer. A typed name that differs from one on the sheet only in case means that drawing. Names in a file are compared exactly.
 - Undo goes back to the start of the session, without a limit, and takes back pins like any other change.
 - A change is saved within a quarter of a second, and before Ctrl-Z suspends the editor. On a very large sheet it takes longer, since the save waits for the keys that were already typed. A new file is made at the first change. If a save fails, or finds that something else has changed the file, the screen says so and the save is tried again, but never over someone else's change. A save that fails leaves the old sheet or the new one, and the next puts that right, even after an undo.

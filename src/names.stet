@@ -3,23 +3,17 @@ import unicode
 import ./lane { Lane, Name }
 import ./sheet { Sheet }
 
-const digits = ascii_set("0123456789")
-
-// Returns a name for a new drawing. It takes the lowest free number in the lane's series, so B1 and
-// B2 are followed by B3, and a blank lane starts a series of its own.
+// Returns a name for a new drawing. It counts on from the hold before it, or else the lane's first,
+// so B3 is followed by B4. A blank lane starts a series of its own.
 pub fn new_drawing(drawn_on: Lane, frame: Int, used: Set<Text>) -> Name {
   // Otherwise two drawings would be counted as one.
   claim not used.has(result)
+  claim every name in used { unicode.name_key(name) != unicode.name_key(result) }
 
   taken = Set.of(used.map(name => unicode.name_key(name)))
   nearest = drawn_on.holds.last_where(hold => hold.start <= frame) else drawn_on.holds.first()
-  series = if nearest is some(hold) { series_of(hold.content.pose()) } else { new_series(taken) }
-  first_unused(series, taken)
-}
-
-fn series_of(name: Str) -> Text {
-  last = name.bytes.find_last_where(byte => not digits.has(byte)) else return ""
-  name[..last + 1]
+  previous: Text = if nearest is some(hold) { hold.content.pose() } else { new_series(taken) }
+  next_unused(previous, taken)
 }
 
 // Once every letter has a series, the first is shared.
@@ -32,13 +26,22 @@ fn new_series(taken: Set<Text>) -> Text {
 }
 
 pub fn new_layer(shot: Sheet) -> Name {
-  first_unused("Layer ", Set.of(shot.layers.map(layer => unicode.name_key(layer.name))))
+  next_unused("Layer ", Set.of(shot.layers.map(layer => unicode.name_key(layer.name))))
 }
 
-fn first_unused(series: Str, taken: Set<Text>) -> Name {
-  var number = 1
-  while taken.has(unicode.name_key("{series}{number}")) { number += 1 }
-  "{series}{number}"
+fn next_unused(previous: Str, taken: Set<Text>) -> Name {
+  var name = plus_one(previous)
+  while taken.has(unicode.name_key(name)) { name = plus_one(name) }
+  name
+}
+
+// Adds one to the number at the end of a name, or to 0 if it has none. It carries as on paper, so
+// the number keeps its zeros and can have any length.
+fn plus_one(name: Str) -> Name {
+  (head, nines) = unicode.split_suffix_where(name, char => char == '9')
+  zeros = "0".repeat(nines.size)
+  digit = head.bytes.last()?.to_digit(10) else return "{head}1{zeros}"
+  "{head[..head.size - 1]}{digit + 1}{zeros}"
 }
 
 // Someone who types b3 means to reuse B3, so this returns the spelling that the sheet already has.
@@ -59,7 +62,7 @@ test "a new drawing continues the series of the hold before it" {
   drawn_on.expose(3, "é1")
   drawn_on.expose(6, "7")
   expect new_drawing(drawn_on, 1, used) == "é3" and new_drawing(drawn_on, 5, used) == "é3"
-  expect new_drawing(drawn_on, 6, used) == "1"
+  expect new_drawing(drawn_on, 6, used) == "8"
 }
 
 test "once every letter has a series, a blank lane shares the first" {
