@@ -4,7 +4,6 @@
 SPEC.md is a short brief, so these were decided without the owner.
 
 - **How long can a shot be?** There's no limit, and the pictures are counted before the next key is read, even Ctrl-C. With eight layers of cycles that stay out of step, that takes 0.05 s for ten minutes of film, and 3 s for a million frames. At a billion it uses gigabytes and the editor has to be killed, which leaves the last sheet that was saved. A longest shot, such as an hour, would end that.
-- **Should a lane widen for a long name?** It stays 12 columns wide, so walk_left_01 and walk_left_02 look the same on the screen until the cursor is on them. Wider lanes would leave room for fewer layers.
 
 ## Rules that must always hold
 1. Every lane adds up to exactly the length of the shot, blanks included.
@@ -36,4 +35,5 @@ SPEC.md is a short brief, so these were decided without the owner.
 - A change is saved within a quarter of a second, and before Ctrl-Z suspends the editor. On a very large sheet it takes longer, since the save waits for the keys that were already typed. A new file is made at the first change. If a save fails, or finds that something else has changed the file, the screen says so and the save is tried again, but never over someone else's change. A save that fails leaves the old sheet or the new one, and the next puts that right, even after an undo.
 - After any change, even one that was undone, the file is read again at the end. If the sheet can't be saved, or the file no longer holds it, the sheet's JSON is printed with the reason, the exit code is 1, and what something else did to the file is left alone. The same sheet in another layout of JSON counts as held. After only looking, the file isn't checked.
 - A control character in a name is never sent to the terminal. The screen and the printout show a stand-in, and the JSON of an unsaved sheet has its escape.
-- A lane is 12 columns wide on the screen. The marks of inner cycles give way to a drawing's name, and a name of more than 10 columns, or 8 in a cycle, is cut. The printout has them all in full.
+- A lane is at least 12 columns wide on the screen. Each widens on its own to show its longest drawing name whole, up to names of 24 columns, also in a cycle and in the top row's brackets, but not so far as to push the pictures' numbers off the terminal. Its width doesn't change as the cursor moves, and the cursor's lane is always on the screen.
+- The marks of inner cycles give way to a drawing's name. A name that's still too long, for those 24 columns or for the terminal, loses its beginning. A layer's name widens nothing, and loses its end. The printout has them all in full.

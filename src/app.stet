@@ -1,8 +1,9 @@
-// The state of the editor, and what each command does to it. It knows nothing about the screen.
+// The state of the editor, and what each command does to it. It draws nothing.
 part app_promises
 
 import unicode
 import ./lane { Frames, Lane, Move, Name, Nudge, Refusal }
+import ./marks
 import ./names
 import ./sheet { LayerRefusal, Sheet }
 import ./tally { Tally }
@@ -52,6 +53,8 @@ table Mistake     | message: Str {
 pub type App {
   pub readonly sheet: Sheet,
   pub readonly tally: Frozen<Tally>,
+  // The columns that each lane's names need, so that moving the cursor doesn't measure them again.
+  pub readonly widths_needed: List<Int>,
   pub readonly layer: Size = 0,
   pub readonly frame: Frames = 1,
   // The frames from here to the cursor are selected.
@@ -66,8 +69,12 @@ pub type App {
   undoable: List<Version> = [],
   redoable: List<Version> = [],
 }
-  // The counts are never out of date.
+  // The counts and the widths are never out of date.
   claim @tally.is_of(@sheet)
+  claim @widths_needed.size == @sheet.layers.size
+  claim every i, layer in @sheet.layers {
+    @widths_needed[i] == marks.width_needed(layer.lane.value)
+  }
 
 // A sheet, and where the cursor was on it.
 type Version { sheet: Frozen<Sheet>, layer: Size, frame: Frames }
@@ -75,7 +82,8 @@ type Version { sheet: Frozen<Sheet>, layer: Size, frame: Frames }
 pub fn App.new(take opened: Sheet) -> App {
   claim result.has_cursor_on_sheet()
 
-  App { tally: Frozen.of(Tally.new(opened)), sheet: opened }
+  widths_needed = opened.layers.map(layer => marks.width_needed(layer.lane.value))
+  App { tally: Frozen.of(Tally.new(opened)), widths_needed, sheet: opened }
 }
 
 // The lane that the cursor is in.
@@ -144,7 +152,13 @@ fn App.change_sheet<E>(edit self, change: fn(edit Sheet, Size) fails E) {
 }
 
 fn App.set_sheet(edit self, take current: Sheet) {
-  (@tally, @sheet) = (Frozen.of(Tally.new(current)), current)
+  // Most changes are to one lane, and only that is measured again.
+  widths = List.filled_by(current.layers.size, i => {
+    is_same = i < @sheet.layers.size and @sheet.layers[i].lane == current.layers[i].lane
+    if is_same { @widths_needed[i] } else { marks.width_needed(current.layers[i].lane.value) }
+  })
+
+  (@tally, @widths_needed, @sheet) = (Frozen.of(Tally.new(current)), widths, current)
 }
 
 fn App.version(self) -> Version {

@@ -35,6 +35,12 @@ test "a lane widens for its own names, and no other does" {
   expect rows_after(studio_shot(), "G", 80)[1] == "   42   (SC12_hero_A_002)   (BG)       2"
 }
 
+test "a lane's width follows its names as they're changed, restacked and undone" {
+  expect rows_after(studio_shot(), ">", 80)[0] == "Frame   Back         Hero              Picture"
+  expect rows_after(studio_shot(), "xjjx", 80)[0] == "Frame   Hero         Back       Picture"
+  expect rows_after(studio_shot(), "xjjxu", 80)[0] == rows_after(studio_shot(), "", 80)[0]
+}
+
 test "the sample's lanes are 12 columns wide" {
   expect rows_after(sample.bouncing_ball(), "", 80)[0]
     == "Frame   Grass        Ball         Shadow       Sky        Picture"
