@@ -28,6 +28,16 @@ test "a refusal says what's in the way, until the next command" {
   expect after("aB", [:resize(1), :step(1)]).refusal is none
 }
 
+test "a shot can last an hour, and a longer one is refused with nothing to undo" {
+  hour: List<Command> = [:ask(:shot_length), :answer("86400")]
+  expect after("a-", hour).sheet.length == 86_400
+
+  longer = hour + [:ask(:shot_length), :answer("86401")]
+  expect after("a-", longer).refusal?.contains("86,400") == true
+  expect after("a-", longer).sheet == after("a-", hour).sheet
+  expect after("a-", longer + [:undo]).sheet == sheet_of(["a-"])
+}
+
 test "a new layer goes in front of the cursor's, and the cursor follows a restacked one" {
   app = after("a-", [:add_layer, :restack(1)])
   expect strips_of(app.sheet) == ["a-", ".."] and app.layer == 1

@@ -119,6 +119,17 @@ test "a file that breaks a rule is refused, and left alone" {
   expect Log.lines.any(line => line.contains("doesn't hold a valid sheet"))
 }
 
+fn blank_file(length: Str) -> Text {
+  `{"length":N,"layers":[{"name":"x","lane":{"length":N,"holds":[]}}]}`.replace("N", length)
+}
+
+test "a file of more than an hour is refused, with the limit, and left alone" {
+  if each(false, true) { Env.arguments = ["--print", "shot.json"] }
+  Fs.files["shot.json"] = blank_file("86401").into_bytes()
+  expect run_typing("nq") == 1 and Fs.files["shot.json"] == blank_file("86401")
+  expect Log.lines.any(line => line.contains("86,400 frames"))
+}
+
 test "a name in a sheet that can't be saved sends no command to the terminal" {
   Fs.files["shot.json"] = file_with(hold(1, 2, `{"drawing":"\u009b2J"}`)).into_bytes()
   Fs.free_bytes = 0
