@@ -130,6 +130,21 @@ test "a file of more than an hour is refused, with the limit, and left alone" {
   expect Log.lines.any(line => line.contains("86,400 frames"))
 }
 
+test "a length is taken up to 86,400 frames, whether it's typed or in a file" (number: Int) {
+  length = each(i128(number), i128(number) + 86_400, i128(number) * 86_400)
+  is_allowed = 1 <= length <= 86_400
+
+  var app = App.new(Sheet.new(48, "x"))
+  app.run(:ask(:shot_length))
+  app.run(:answer("{length}"))
+  expect app.sheet.length == if is_allowed { length } else { 48 }
+  if length > 86_400 { expect app.refusal?.contains("86,400") == true }
+
+  Fs.files["shot.json"] = blank_file("{length}").into_bytes()
+  expect run_typing("q") == if is_allowed { 0 } else { 1 }
+  if length > 86_400 { expect Log.lines.any(line => line.contains("86,400 frames")) }
+}
+
 test "a name in a sheet that can't be saved sends no command to the terminal" {
   Fs.files["shot.json"] = file_with(hold(1, 2, `{"drawing":"\u009b2J"}`)).into_bytes()
   Fs.free_bytes = 0
