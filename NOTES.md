@@ -1,9 +1,7 @@
 # Notes
 
 ## Open questions
-SPEC.md is a short brief, so these were decided without the owner.
-
-- **How long can a shot be?** There's no limit, and the pictures are counted before the next key is read, even Ctrl-C. With eight layers of cycles that stay out of step, that takes 0.05 s for ten minutes of film, and 3 s for a million frames. At a billion it uses gigabytes and the editor has to be killed, which leaves the last sheet that was saved. A longest shot, such as an hour, would end that.
+None.
 
 ## Rules that must always hold
 1. Every lane adds up to exactly the length of the shot, blanks included.
@@ -14,6 +12,7 @@ SPEC.md is a short brief, so these were decided without the owner.
 6. Changing which layer is in front changes nobody's timing.
 7. If I changed a sheet that has a file, and the program ends with exit code 0, the file holds my sheet.
 8. A new drawing never takes the name of one that's on the sheet.
+9. No shot is longer than 86,400 frames.
 
 ## Other rules
 - A move reaches only the holds that touch the moved one. A neighbor with no frame to spare refuses the move, and isn't pushed along. To move a run of drawings together, mark it first.

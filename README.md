@@ -18,6 +18,8 @@ A name starts a hold and `│` continues it, `×` starts a blank, `◆` is a pin
     tmp/main shot.json            # edits that sheet or starts it, and saves as you go
     tmp/main --print shot.json    # prints every frame, each lane's timing and the counts
 
+The longest shot is an hour, which is 86,400 frames. `L` refuses more. A longer file is refused, by the editor and by `--print`, with exit code 1, and is left untouched.
+
 | Keys | What they do |
 |-|-|
 | arrows or `hjkl`, `[` `]` | move the cursor by a frame or a layer, or by a hold |

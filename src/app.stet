@@ -5,7 +5,7 @@ import unicode
 import ./lane { Frames, Lane, Move, Name, Nudge, Refusal }
 import ./marks
 import ./names
-import ./sheet { LayerRefusal, Sheet }
+import ./sheet { LayerRefusal, Sheet, max_length }
 import ./tally { Tally }
 import ./wording
 
@@ -47,7 +47,7 @@ table Mistake     | message: Str {
   no_mark         | "Press v on the first frame of the cycle, and then c on its last."
   nothing_to_undo | "There's nothing to undo."
   nothing_to_redo | "There's nothing to redo."
-  bad_length      | "The length has to be a whole number of frames, and at least 1."
+  bad_length      | "The length has to be a whole number of frames, from 1 to 86,400 (an hour)."
 }
 
 pub type App {
@@ -69,6 +69,8 @@ pub type App {
   undoable: List<Version> = [],
   redoable: List<Version> = [],
 }
+  claim @sheet.length <= max_length
+
   // The counts and the widths are never out of date.
   claim @tally.is_of(@sheet)
   claim @widths_needed.size == @sheet.layers.size
@@ -78,8 +80,10 @@ pub type App {
 
 // A sheet, and where the cursor was on it.
 type Version { sheet: Frozen<Sheet>, layer: Size, frame: Frames }
+  claim @sheet.length <= max_length
 
 pub fn App.new(take opened: Sheet) -> App {
+  proved require opened.length <= max_length
   claim result.has_cursor_on_sheet()
 
   widths_needed = opened.layers.map(layer => marks.width_needed(layer.lane.value))
@@ -152,6 +156,8 @@ fn App.change_sheet<E>(edit self, change: fn(edit Sheet, Size) fails E) {
 }
 
 fn App.set_sheet(edit self, take current: Sheet) {
+  proved require current.length <= max_length
+
   // Most changes are to one lane, and only that is measured again.
   widths = List.filled_by(current.layers.size, i => {
     is_same = i < @sheet.layers.size and @sheet.layers[i].lane == current.layers[i].lane
@@ -253,6 +259,7 @@ fn App.answer(edit self, typed: Str) {
     :shot_length => {
       number = typed.to_int() else fail Mistake.bad_length
       length = Frames.of(number) else fail Mistake.bad_length
+      if length > max_length { fail Mistake.bad_length }
       @change_sheet((edit shot, _) => shot.set_length(length))
       @go_to(@frame)
       @mark = none

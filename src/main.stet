@@ -10,8 +10,8 @@ import extra/term_ui as ui
 import ./app { App, frames_per_second }
 import ./printout
 import ./sample
-import ./sheet { Sheet }
-import ./sheet_file { SheetFile }
+import ./sheet { Sheet, max_length }
+import ./sheet_file { BadLength, SheetFile }
 import ./view
 
 // Edits the exposure sheet in FILE, or starts one there. With no FILE, opens a sample.
@@ -43,6 +43,8 @@ fn open(path: Path) -> (SheetFile?, Sheet?) {
       message: match e {
         io.Error(problem) => "can't read the sheet: {problem}"
         json.Error(problem) => "that file doesn't hold a valid sheet: {problem}"
+        BadLength(_) =>
+          "that file doesn't hold a valid sheet: a shot has 1 to 86,400 frames (an hour)"
       },
     }
   }
@@ -110,12 +112,16 @@ fn save_or_print(edit editor: Editor) {
 }
 
 fn print_sheet(shot: Sheet) {
+  proved require shot.length <= max_length
+
   io.with_stdout(add => printout.write(shot, line => add("{line}\n"))) catch e {
     if e.reason is not :closed { fail Failure { message: "can't print the sheet: {e}" } }
   }
 }
 
 fn edit_sheet(file: SheetFile?, saved: Sheet?) -> u8 {
+  proved require if saved is some(shot) { shot.length <= max_length }
+
   opened = saved else Sheet.new(2 * frames_per_second, "Layer 1")
   var editor = Editor { app: App.new(opened), file, kept: saved }
   ending = run_on_screen(edit editor) catch e {

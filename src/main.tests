@@ -125,8 +125,9 @@ fn blank_file(length: Str) -> Text {
 
 test "a file of more than an hour is refused, with the limit, and left alone" {
   if each(false, true) { Env.arguments = ["--print", "shot.json"] }
-  Fs.files["shot.json"] = blank_file("86401").into_bytes()
-  expect run_typing("nq") == 1 and Fs.files["shot.json"] == blank_file("86401")
+  contents = blank_file(each("86401", "99999999999999999999"))
+  Fs.files["shot.json"] = copy contents.bytes
+  expect run_typing("nq") == 1 and Fs.files["shot.json"] == contents
   expect Log.lines.any(line => line.contains("86,400 frames"))
 }
 

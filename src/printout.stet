@@ -3,12 +3,14 @@ import printf
 import extra/tui
 import ./lane { Lane }
 import ./marks
-import ./sheet { Layer, Sheet }
+import ./sheet { Layer, Sheet, max_length }
 import ./tally { Tally }
 import ./wording
 
 // Passes each line to `print`, so that a long shot is never all in memory.
 pub fn write<E>(shot: Sheet, print: fn(Str) fails E) {
+  proved require shot.length <= max_length
+
   counted = Tally.new(shot)
   print(wording.totals(shot, counted))
   print("")

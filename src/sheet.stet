@@ -2,6 +2,11 @@
 import json { Json }
 import ./lane { Frames, Lane, Move, Name, is_outcome, is_retiming, keeps_pins, keeps_starts }
 
+// The longest shot is an hour, which bounds how long it can take to count the pictures. This isn't
+// a rule of the type, since older versions saved longer sheets. Those are refused as they're
+// opened.
+pub const max_length = 86_400
+
 // Lanes are shared, so a copy of a sheet is cheap however many holds it has.
 pub data Layer { name: Name, lane: Frozen<Lane> }
 

@@ -1,7 +1,7 @@
 // Keeps a sheet in a JSON file.
 import file_changes { Snapshot }
 import json
-import ./sheet { Sheet }
+import ./sheet { Sheet, max_length }
 
 // `seen` is what the file held when it was last read or written. A save can fail after it has
 // replaced the file, so `unconfirmed` is what the file may hold instead.
@@ -13,9 +13,22 @@ pub fn SheetFile.open(path: Path) -> SheetFile {
 
 pub fn SheetFile.name(self) -> Text { "{@path.display()}" }
 
+pub data BadLength {}
+
 // Returns none if there's no file yet. Reading a sheet tests the claims of its types, so a file
 // that breaks a rule is refused.
-pub fn SheetFile.contents(self) -> Sheet? { json.decode_saved<Sheet>(try @seen.bytes) }
+pub fn SheetFile.contents(self) -> Sheet? {
+  claim if succeeds and result is some(saved) { saved.length <= max_length }
+
+  // A length can be too large to read at all.
+  shot = json.decode_saved<Sheet>(try @seen.bytes) catch e {
+    if e.path == "length" and e.cause is :invalid { fail BadLength {} }
+    fail e
+  }
+
+  if shot.length > max_length { fail BadLength {} }
+  shot
+}
 
 // Fails if something else has changed the file, so as not to erase that work.
 pub fn SheetFile.save(edit self, current: Sheet) {
