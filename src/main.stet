@@ -32,7 +32,14 @@ type Failure { message: LogLine }
 
 // `kept` is the sheet that was last read from the file or saved in it. It's none if there's no file
 // yet, or if a failed save has replaced that sheet. The sample has no file.
-type Editor { app: App, file: SheetFile?, kept: Sheet?, save_error: Text? = none }
+type Editor {
+  app: App,
+  file: SheetFile?,
+  kept: Sheet?,
+  save_error: Text? = none,
+  // When the changes that aren't saved yet have to be.
+  save_due: MonotonicTime = MonotonicTime.distant_past(),
+}
 
 fn open(path: Path) -> (SheetFile?, Sheet?) {
   {
@@ -70,16 +77,27 @@ fn Editor.try_to_save(edit self) {
   @save_changes() catch e { @save_error = "{e}" }
 }
 
-fn autosave(edit editor: Editor) {
-  if not editor.has_changes() { return }
-  if editor.save_error is some(problem) { view.warning("Not saved: {problem}") }
-  if ui.every("save", save_interval) { editor.try_to_save() }
+// The interval starts again after each try, and whenever there's nothing to save.
+fn Editor.save_if_due(edit self) {
+  if @has_changes() {
+    if Clock.monotonic() < @save_due { return }
+    @try_to_save()
+  }
 
-  // No timer runs while the program is suspended. The key is passed on, so it still suspends.
+  @save_due = Clock.monotonic() + save_interval
+}
+
+fn autosave(edit editor: Editor) {
+  // No timer runs while keys are waiting, or while the program is suspended. Each key is passed on.
   ui.intercept_keys(event => {
-    if event is :key(:char('z'), :ctrl) { editor.try_to_save() }
+    editor.save_if_due()
+    if event is :key(:char('z'), :ctrl) and editor.has_changes() { editor.try_to_save() }
     false
   })
+
+  if not editor.has_changes() { return }
+  if editor.save_error is some(problem) { view.warning("Not saved: {problem}") }
+  if ui.every("save", editor.save_due - Clock.monotonic()) { editor.save_if_due() }
 }
 
 // Takes over the terminal, runs the view until it ends, and then puts the terminal back.
