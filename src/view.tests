@@ -129,6 +129,10 @@ test "the hold and the picture under the cursor are described" {
   expect shows("jnk", ["Layer 1: blank for 1 frame from 1"])
 }
 
+test "the status line tells of a cycle of 8 frames" {
+  expect shows("njjnjjnjjnjvgc", ["Layer 1: a cycle of 8 frames, for 48 frames from 1"])
+}
+
 test "a typed name reuses a drawing, whatever its case" {
   expect shows("njnj\r a1 \r", ["1 A1 1 new", "2 A2 2 new", "3 A1 1"])
   expect shows("\rjq x\r", ["1 jq x"])
