@@ -125,7 +125,7 @@ test "the totals and each frame's picture follow every change" {
 
 test "the hold and the picture under the cursor are described" {
   expect shows("najnp", ["Layer 2: B1 for 47 frames from 2, pinned B1 over A1"])
-  expect shows("njnvkc", ["Layer 1: a 2-frame cycle for 48 frames from 1 A1"])
+  expect shows("njnvkc", ["Layer 1: a cycle of 2 frames, for 48 frames from 1 A1"])
   expect shows("jnk", ["Layer 1: blank for 1 frame from 1"])
 }
 

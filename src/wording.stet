@@ -3,6 +3,8 @@ import ./lane { Refusal, max_cycle_depth }
 import ./sheet { LayerRefusal, Sheet }
 import ./tally { Tally }
 
+fn frames(count: Int) -> Text { count.with_noun("frame", "frames") }
+
 pub fn refusal(reason: Refusal) -> Text {
   match reason {
     :pinned(hold) => "Refused: {hold.content.pose()} is pinned to frame {hold.start}."
@@ -11,7 +13,7 @@ pub fn refusal(reason: Refusal) -> Text {
     :squeezed(hold) => match hold.content {
       :drawing(name) => "Refused: {name} at frame {hold.start} would have no frames."
       :cycle(pass) =>
-        "Refused: the cycle at frame {hold.start} needs {pass.length} frames for a whole pass."
+        "Refused: the cycle at frame {hold.start} needs {frames(pass.length)} for a whole pass."
     }
     :outside_shot => "Refused: that would run outside the shot."
     :too_deep => "Refused: cycles can nest only {max_cycle_depth} deep."
@@ -31,7 +33,7 @@ pub fn totals(shot: Sheet, counted: Tally) -> Text {
   proved require counted.is_of(shot)
 
   [
-    shot.length.with_noun("frame", "frames"),
+    frames(shot.length),
     counted.drawings.size.with_noun("drawing", "drawings"),
     counted.picture_count().with_noun("picture", "pictures"),
   ].join(" · ")
@@ -40,12 +42,12 @@ pub fn totals(shot: Sheet, counted: Tally) -> Text {
 // Describes the hold or the blank that a frame is part of.
 pub fn hold_at(layer: sheet.Layer, frame: Int) -> Text {
   span = layer.lane.span_at(frame)
-  timing = "{span.frames().with_noun("frame", "frames")} from {span.start}"
+  timing = "{frames(span.frames())} from {span.start}"
   hold =
     layer.lane.holds[layer.lane.find_hold(frame) else return "{layer.name}: blank for {timing}"]
   what = match hold.content {
     :drawing(name) => name
-    :cycle(pass) => "a {pass.length}-frame cycle"
+    :cycle(pass) => "a cycle of {frames(pass.length)},"
   }
 
   "{layer.name}: {what} for {timing}{if hold.is_pinned { ", pinned" } else { "" }}"
