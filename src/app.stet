@@ -73,10 +73,7 @@ pub type App {
 
   // The counts and the widths are never out of date.
   claim @tally.is_of(@sheet)
-  claim @widths_needed.size == @sheet.layers.size
-  claim every i, layer in @sheet.layers {
-    @widths_needed[i] == marks.width_needed(layer.lane.value)
-  }
+  claim are_widths_of(@widths_needed, @sheet)
 
 // A sheet, and where the cursor was on it.
 type Version { sheet: Frozen<Sheet>, layer: Size, frame: Frames }
@@ -157,14 +154,20 @@ fn App.change_sheet<E>(edit self, change: fn(edit Sheet, Size) fails E) {
 
 fn App.set_sheet(edit self, take current: Sheet) {
   proved require current.length <= max_length
+  claim @sheet == current and @undoable == old @undoable and @redoable == old @redoable
 
-  // Most changes are to one lane, and only that is measured again.
-  widths = List.filled_by(current.layers.size, i => {
-    is_same = i < @sheet.layers.size and @sheet.layers[i].lane == current.layers[i].lane
-    if is_same { @widths_needed[i] } else { marks.width_needed(current.layers[i].lane.value) }
-  })
-
+  widths = @widths_for(current)
   (@tally, @widths_needed, @sheet) = (Frozen.of(Tally.new(current)), widths, current)
+}
+
+// Most changes are to one lane, and only that is measured again.
+fn App.widths_for(self, changed: Sheet) -> List<Int> {
+  claim are_widths_of(result, changed)
+
+  List.filled_by(changed.layers.size, i => {
+    is_same = i < @sheet.layers.size and @sheet.layers[i].lane == changed.layers[i].lane
+    if is_same { @widths_needed[i] } else { marks.width_needed(changed.layers[i].lane.value) }
+  })
 }
 
 fn App.version(self) -> Version {
@@ -180,6 +183,9 @@ fn App.restore(edit self, version: Version) -> Version {
 }
 
 fn App.try_command(edit self, command: Command) {
+  claim if succeeds and command is not :undo | :redo { keeps_every_pin(old self, @sheet, command) }
+  claim if succeeds { follows_history(old self, self, command) }
+
   match command {
     :step(frames) => @go_to(@frame + frames)
     :first_frame => @go_to(1)

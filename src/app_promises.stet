@@ -18,6 +18,13 @@ spec fn is_on(shot: Sheet, layer: Size, frame: Frames) -> Bool {
   layer < shot.layers.size and frame <= shot.length
 }
 
+spec fn are_widths_of(widths: [Int], shot: Sheet) -> Bool {
+  opaque
+
+  widths.size == shot.layers.size
+    and every i, layer in shot.layers { widths[i] == marks.width_needed(layer.lane.value) }
+}
+
 spec fn Command.only_looks(self) -> Bool {
   self is :step(_) | :first_frame | :last_frame | :previous_hold | :next_hold | :step_layer(_)
     or self is :mark | :ask(_) | :cancel
