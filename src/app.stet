@@ -81,7 +81,7 @@ type Version { sheet: Frozen<Sheet>, layer: Size, frame: Frames }
 
 pub fn App.new(take opened: Sheet) -> App {
   proved require opened.length <= max_length
-  claim result.has_cursor_on_sheet()
+  claim result.has_cursor_on_sheet() and not result.has_been_edited()
 
   widths_needed = opened.layers.map(layer => marks.width_needed(layer.lane.value))
   App { tally: Frozen.of(Tally.new(opened)), widths_needed, sheet: opened }

@@ -117,6 +117,11 @@ fn run_on_screen(edit editor: Editor) -> ui.Ending {
 }
 
 fn save_or_print(edit editor: Editor) {
+  // This only succeeds for a changed sheet once it has been read back from its file.
+  claim if succeeds and (old editor).app.has_been_edited() and (old editor).file is not none {
+    last SheetFile.confirm_holds(_, found) returned _ and found == (old editor).app.sheet
+  }
+
   if not editor.app.has_been_edited() { return }
 
   // Something else may have replaced or deleted the file since the last save.
@@ -139,6 +144,7 @@ fn print_sheet(shot: Sheet) {
 
 fn edit_sheet(file: SheetFile?, saved: Sheet?) -> u8 {
   proved require if saved is some(shot) { shot.length <= max_length }
+  claim if succeeds { save_or_print returned _ }
 
   opened = saved else Sheet.new(2 * frames_per_second, "Layer 1")
   var editor = Editor { app: App.new(opened), file, kept: saved }
