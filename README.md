@@ -9,7 +9,7 @@ A full-screen terminal editor for a hand-drawn shot's exposure sheet, which says
         2   ┊ │          │            ┊ │          │          1
         3   ┊ G2         B1           ┊ │          │          2 new
 
-A name starts a hold and `│` continues it, `×` starts a blank, `◆` is a pinned pose, and `↻` starts each pass of a cycle.
+A name starts a hold and `│` continues it, `×` starts a blank, `◆` is a pinned pose, and `↻` starts each pass of a cycle. A lane widens to show names of up to 24 columns, and a longer one loses its beginning.
 
 ## Running it
 
@@ -33,7 +33,9 @@ The longest shot is an hour, which is 86,400 frames. `L` refuses more. A longer 
 | `u` `U` | undo, redo |
 | `?`, `P`, `q` | list all the keys, print the sheet and quit, or quit |
 
-On a new sheet, `njjnjjnjvgc` puts up three drawings on twos and cycles them to the end of the shot.
+On a new sheet, `njjnjjnjvgc` puts up three drawings on twos and cycles them to the end of the shot. `n` counts on from the drawing before, so walk_01 is followed by walk_02.
+
+If you've changed the sheet and its file doesn't hold it at the end, the sheet's JSON is printed and the exit code is 1.
 
 ## What's proved
 Of the lanes:
@@ -51,24 +53,32 @@ Of every command that a key sends:
 - Shifting, stretching or shrinking keeps the same holds in the same order in the cursor's lane, and leaves the other layers alone.
 - Restacking keeps every layer, with its timing.
 - The cursor and the mark stay on the sheet.
-- A new drawing never has the name of one that's on the sheet.
+- A new drawing never has the name of one that's on the sheet, in any case.
+- A sheet counts as changed from its first change on, even if that's undone, and never before.
+
+Of the longest shot:
+- No sheet of more than 86,400 frames is edited, brought back by undo or redo, or printed.
 
 Of the counts:
 - The drawings that are counted are exactly those that some frame shows, each once.
-- So are the combined pictures, which are numbered in the order that they first appear. Counting them always ends, though there's no bound on how long it takes.
+- So are the combined pictures, which are numbered in the order that they first appear. Counting them always ends, though how long it takes isn't proved.
 - The totals and the pictures' numbers that go to the screen and the printout are those of the current sheet.
 
 The proofs start at a command, and stop at the numbers that are handed over to be drawn. They don't say that the program never panics.
 
 ## What's only tested
 - That each fair command is allowed and acts on the holds under the cursor or the mark, and just how their neighbors give way. These are compared with a frame-by-frame model, which also changes the shot's length and adds, deletes and restacks layers.
+- That every length up to 86,400 frames is allowed, and that a longer one's refusal gives the limit.
+- Which number a new drawing gets.
 - Which command each key sends, where the cursor goes, and how the screen and the printout are worded and laid out.
-- That each frame's drawing can be read from the screen and the printout, and that no name can send a command to the terminal.
+- That each frame's drawing can be read from the screen and the printout, how wide each lane is and which are shown, and that no name can send a command to the terminal.
 - That the editor nests cycles at most 64 deep, and that a typed name matches a drawing in any case.
-- Saving and reading back, including how soon it happens, Ctrl-Z and signals, a crash, a full or failing disk, and two editors on one file.
+- Saving and reading back, including how soon it happens while keys are waiting, Ctrl-Z and signals, a crash, a full or failing disk, two editors on one file, and a file that's replaced or deleted.
 
 ## What's checked as it runs
-A file is refused if a lane doesn't fit the shot, two holds overlap, or a drawing would never be seen. That a cycle's pass starts with a drawing and has no pins is checked whenever one is read or made.
+A file is refused if its shot is over an hour, a lane doesn't fit the shot, two holds overlap, or a drawing would never be seen. That a cycle's pass starts with a drawing and has no pins is checked whenever one is read or made.
+
+Before the editor exits with 0 after a change, it reads the file again and checks that it holds the sheet. It's proved that this check is always made, and the check itself is tested.
 
 ## The code
 | In src/ | What it has |
