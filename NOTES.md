@@ -1,7 +1,7 @@
 # Notes
 
 ## Open questions
-None.
+- **Does the quarter of a second have to hold while the terminal takes no output?** The screen library then holds its timers up, so on a frozen terminal a change is saved after half a second. Ending that would take a saver that runs beside the screen.
 
 ## Rules that must always hold
 1. Every lane adds up to exactly the length of the shot, blanks included.
