@@ -1,7 +1,7 @@
 # Notes
 
 ## Open questions
-- **Does the quarter of a second have to hold while the terminal takes no output?** The screen library then holds its timers up, so on a frozen terminal a change is saved after half a second. Ending that would take a saver that runs beside the screen.
+None.
 
 ## Rules that must always hold
 1. Every lane adds up to exactly the length of the shot, blanks included.
@@ -13,14 +13,22 @@
 7. If I changed a sheet that has a file, and the program ends with exit code 0, the file holds my sheet.
 8. A new drawing never takes the name of one that's on the sheet.
 9. No shot is longer than 86,400 frames.
+10. Sending a pose keeps the same holds and blanks, in the same order, on every layer. No pinned pose moves, and no cut outside the two anchors.
+11. On the layers that a send works on, holds that started together still do, and one that started before another still does. So after `T`, a shot without cycles needs exactly the same pictures.
+12. A send is refused for want of room only when no spacing would fit.
 
 ## Other rules
-- A move reaches only the holds that touch the moved one. A neighbor with no frame to spare refuses the move, and isn't pushed along. To move a run of drawings together, mark it first.
+- Shifting, stretching or shrinking reaches only the holds that touch the moved one. A neighbor with no frame to spare refuses the move, and isn't pushed along. To move a run of drawings together, mark it first.
 - A pin fixes the frame on which a pose first appears. Its hold can still end sooner or later.
 - Two combined pictures are the same when they have the same drawings in the same order from front to back, whichever layers those are on. A frame that's blank on every layer isn't counted as a picture.
 - One order of the layers holds for the whole shot.
 - A shifted hold keeps its length, and a hold that touches it stretches or shrinks. Where it ends on a pinned pose or with the shot, it stretches or shrinks itself.
 - Shortening the hold before a pinned pose leaves a blank. Lengthening it into the pose is refused.
+- `t` sends a hold to start on another frame, and works on the cursor's layer. `T` works on all the layers. On those layers, a *cut* is a frame where a hold or a blank starts, and the *anchors* are frame 1, each pinned pose's first frame, and the frame after the shot's last. Only the cuts between the nearest anchors before and after the sent hold's start move. A cycle counts as one hold, and keeps its own timing.
+- A send has two sides, from the earlier anchor to the sent hold's start, and from there to the later anchor. If a side ran from a to b and now runs from A to B, its cut at c goes to A + (c − a) × (B − A) ÷ (b − a), to the nearest frame, and a half to the later one. Each cut must then be a frame after the one before, and each cycle needs a whole pass. For that the respaced cuts move later, from the first to the last, and then earlier, from the last to the first. No other cut gives way.
+- With a mark, the first marked hold is sent. Every cut from the marked holds' start to the end of the last moves by the same number of frames, and the second side begins at that end. If the end is an anchor, it stays. A marked blank before or after those holds doesn't count.
+- After a send, the cursor is on the sent hold's first frame and the mark is gone, even if the hold was there already, which leaves nothing to undo. A refusal or Esc keeps both where they were.
+- A send's question always opens, and is refused only after Enter. The reason is the first of these: the answer is empty, or isn't a number with or without `+` or `-`; there's no hold; an anchor is at the sent hold's start or inside the marked holds, even for `+0`; the frame has no room or isn't in the shot, however large its number. The earliest pin in the way is named with its layer, and a lack of room gives the earliest and the latest frame allowed. Those have commas between their thousands, so an answer may too.
 - A drawing that's put up lasts to the end of the hold or the blank that was there. On a hold's first frame, that replaces the hold, and `x` erases it, even if it's a cycle. Both are refused if it's pinned.
 - A cycle's pass runs from the start of the first marked hold to the last marked frame, and repeats up to the next hold. It may stop partway through a repeat, but a move that leaves it less than one whole pass is refused.
 - A cycle moves, stretches and is pinned as one hold, and always begins with its first drawing. So only the first of the holds that are nested may be pinned.
@@ -31,7 +39,7 @@
 - `n` counts on from the hold at or before the cursor, or else the lane's first, and in a cycle from its first drawing. It adds one to the number at the end of that name, keeps at least as many digits, and goes on past every name that's on the sheet, in any case, on any layer. A name with no number counts as 0, and a number may have any length. A blank lane starts its own series, with the first letter whose 1 is free, or else shares A.
 - A drawing is known by its name, on every layer. A typed name that differs from one on the sheet only in case means that drawing. Names in a file are compared exactly.
 - Undo goes back to the start of the session, without a limit, and takes back pins like any other change.
-- A change is saved within a quarter of a second, however many keys are waiting. Only the key being carried out, and the write itself, may add to that. It's also saved before Ctrl-Z suspends the editor. A new file is made at the first change. If a save fails, or finds that something else has changed the file, the screen says so and the save is tried again, but never over someone else's change. A save that fails leaves the old sheet or the new one, and the next puts that right, even after an undo.
+- A change is saved within a quarter of a second, however many keys are waiting. While the terminal takes no output, it may take half a second. Only the key being carried out, and the write itself, may add to either. It's also saved before Ctrl-Z suspends the editor. A new file is made at the first change. If a save fails, or finds that something else has changed the file, the screen says so and the save is tried again, but never over someone else's change. A save that fails leaves the old sheet or the new one, and the next puts that right, even after an undo.
 - After any change, even one that was undone, the file is read again at the end. If the sheet can't be saved, or the file no longer holds it, the sheet's JSON is printed with the reason, the exit code is 1, and what something else did to the file is left alone. The same sheet in another layout of JSON counts as held. After only looking, the file isn't checked.
 - A control character in a name is never sent to the terminal. The screen and the printout show a stand-in, and the JSON of an unsaved sheet has its escape.
 - A lane is at least 12 columns wide on the screen. Each widens on its own to show its longest drawing name whole, up to names of 24 columns, also in a cycle and in the top row's brackets, but not so far as to push the pictures' numbers off the terminal. Its width doesn't change as the cursor moves, and the cursor's lane is always on the screen.
