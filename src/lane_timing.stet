@@ -128,3 +128,12 @@ pub fn Lane.set_length(edit self, length: Frames) {
 
   @length = length
 }
+
+// Moves whatever starts or ends on each frame f to `places[f]`.
+pub fn Lane.respaced(self, places: [Int]) -> Lane {
+  holds = @holds.map(hold => {
+    Hold { ..hold, start: places[hold.start], frames: places[hold.end()] - places[hold.start] }
+  })
+
+  Lane { length: @length, holds }
+}

@@ -1,6 +1,9 @@
 // An exposure sheet: the layers of one shot, each with its lane.
+part sheet_send
+
 import json { Json }
-import ./lane { Frames, Lane, Move, Name, is_outcome, is_retiming, keeps_pins, keeps_starts }
+import ./lane { Frames, Hold, Lane, Move, Name, is_outcome, is_retiming, keeps_pins, keeps_starts }
+import ./spacing { Need, Reach }
 
 // The longest shot is an hour, which bounds how long it can take to count the pictures. This isn't
 // a rule of the type, since older versions saved longer sheets. Those are refused as they're

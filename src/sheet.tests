@@ -39,3 +39,34 @@ test "whatever lasted to the end of the shot stretches or shrinks with it" {
 test "a shot can't end before a drawing has been seen" {
   expect with_length(["a---", "..b."], 2) fails Refusal.squeezed(_)
 }
+
+fn sent(strips: [Str], scope: Scope, start: Frames, end: Frames, frame: Int) -> List<Text> {
+  var sheet = sheet_of(strips)
+  sheet.send(scope, start, end, frame)
+  strips_of(sheet)
+}
+
+test "a send stretches and shrinks holds and blanks, on one layer or on all" {
+  strips = ["..a-b-..", "c-d---e-"]
+  expect sent(strips, :one_layer(0), 5, 5, 7) == ["...a--b.", "c-d---e-"]
+  expect sent(strips, :all_layers, 5, 5, 7) == ["...a--b.", "c--d---e"]
+}
+
+test "a send stops at the nearest pins on the layers that it works on" {
+  strips = ["a-b-c-d-e-f-", "g--H----I---"]
+  expect sent(strips, :all_layers, 7, 7, 6) == ["a-b-cd--e-f-", "g--H----I---"]
+  expect sent(strips, :one_layer(0), 7, 7, 4) == ["abcd--e--f--", "g--H----I---"]
+}
+
+test "holds that are sent together keep their timing, unless the last ends on an anchor" {
+  expect sent(["a-b-c-d-"], :all_layers, 3, 7, 4) == ["a--b-c-d"]
+  expect sent(["a-b-c-D-"], :all_layers, 3, 7, 4) == ["a--b-cD-"]
+  expect sent(["a-b-c-"], :all_layers, 3, 7, 2) == ["ab-c--"]
+}
+
+test "an anchor can't be sent, and the earliest pin in the way is named" {
+  strips = ["a-b-C-d-", "e--F----"]
+  expect sent(strips, :all_layers, 1, 1, 2) fails Anchored.first_frame
+  expect sent(strips, :all_layers, 5, 5, 5) fails Anchored.pin("L1", Hold { start: 5, .. })
+  expect sent(strips, :all_layers, 3, 7, 2) fails Anchored.pin("L2", Hold { start: 4, .. })
+}
