@@ -25,6 +25,7 @@ The longest shot is an hour, which is 86,400 frames. `L` refuses more. A longer 
 | arrows or `hjkl`, `[` `]` | move the cursor by a frame or a layer, or by a hold |
 | `n`, Enter, `x` | from this frame, put up a new drawing, a drawing by name, or a blank |
 | `K` `J` | shift the hold, or the marked holds, a frame earlier or later |
+| `t` `T` | send the hold, or the marked holds, to a frame such as `17`, `+4` or `-4`, and respace the in-betweens on this layer, or on all the layers together |
 | `-` `+`, `f` | hold it for a frame less or more, or through the blank that follows |
 | `p` | pin or unpin the pose |
 | `v`, `c`, `C` | mark from here, repeat the marked frames as a cycle, or unnest a cycle |
@@ -34,6 +35,8 @@ The longest shot is an hour, which is 86,400 frames. `L` refuses more. A longer 
 | `?`, `P`, `q` | list all the keys, print the sheet and quit, or quit |
 
 On a new sheet, `njjnjjnjvgc` puts up three drawings on twos and cycles them to the end of the shot. `n` counts on from the drawing before, so walk_01 is followed by walk_02.
+
+`t` and `T` respace as far as the nearest pinned pose on each side, or else the end of the shot. `t` only heeds its own layer's pins. If there's no room, the refusal gives the earliest and the latest frame that would do.
 
 If you've changed the sheet and its file doesn't hold it at the end, the sheet's JSON is printed and the exit code is 1.
 
@@ -84,7 +87,8 @@ Before the editor exits with 0 after a change, it reads the file again and check
 | In src/ | What it has |
 |-|-|
 | lane.stet and its parts, lane_*.stet | One lane: its holds, cycles, moves and rules |
-| sheet.stet | The stack of layers |
+| sheet.stet, sheet_send.stet | The stack of layers, and sending a pose on them |
+| spacing.stet, target.stet | Where the cuts go when a pose is sent, and reading the frame that it's sent to |
 | tally.stet, tally_proofs.stet | The counts, and why the frames that they skip can show nothing new |
 | app.stet, app_promises.stet, names.stet | The cursor, the commands and undo, the rules that they keep, and the names of new drawings |
 | view.stet, grid.stet, keys.stet | The screen and its keys |

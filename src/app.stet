@@ -5,8 +5,10 @@ import unicode
 import ./lane { Frames, Lane, Move, Name, Nudge, Refusal }
 import ./marks
 import ./names
-import ./sheet { LayerRefusal, Sheet, max_length }
+import ./sheet { Anchored, LayerRefusal, Scope, Sheet, max_length }
+import ./spacing { NoRoom }
 import ./tally { Tally }
+import ./target
 import ./wording
 
 pub const frames_per_second = 24
@@ -40,6 +42,8 @@ pub table Question | prompt: Str {
   drawing          | "Drawing:"
   layer_name       | "Layer's name:"
   shot_length      | "Frames in the shot:"
+  send             | "Send to frame:"
+  send_all         | "Send on all layers to frame:"
 }
 
 // A command that makes no sense as it was given.
@@ -48,6 +52,7 @@ table Mistake     | message: Str {
   nothing_to_undo | "There's nothing to undo."
   nothing_to_redo | "There's nothing to redo."
   bad_length      | "The length has to be a whole number of frames, from 1 to 86,400 (an hour)."
+  bad_frame       | "Refused: type a frame's number, or +4 or -4 from where the hold starts."
 }
 
 pub type App {
@@ -137,6 +142,8 @@ pub fn App.run(edit self, command: Command) {
       Refusal(reason) => wording.refusal(reason)
       Mistake(mistake) => mistake.message
       LayerRefusal(reason) => wording.layer_refusal(reason)
+      Anchored(anchor) => wording.anchored(anchor)
+      NoRoom(room) => wording.no_room(room)
     }
   }
 }
@@ -255,14 +262,16 @@ fn App.nest(edit self) {
   @mark = none
 }
 
-// An empty answer withdraws the question.
+// An empty answer withdraws the question, except that a send refuses it.
 fn App.answer(edit self, typed: Str) {
   question = @question.take() else return
-  name = Name.of(typed) else return
-  match question {
-    :drawing => @apply(:expose(@frame, names.as_spelled(name, @tally.drawings)))
-    :layer_name => @change_sheet((edit shot, layer) => shot.rename_layer(layer, name))
-    :shot_length => {
+  match (question, Name.of(typed)) {
+    (:send, _) => @send(:one_layer(@layer), typed)
+    (:send_all, _) => @send(:all_layers, typed)
+    (_, none) => {}
+    (:drawing, some(name)) => @apply(:expose(@frame, names.as_spelled(name, @tally.drawings)))
+    (:layer_name, some(name)) => @change_sheet((edit shot, layer) => shot.rename_layer(layer, name))
+    (:shot_length, _) => {
       number = typed.to_int() else fail Mistake.bad_length
       length = Frames.of(number) else fail Mistake.bad_length
       if length > max_length { fail Mistake.bad_length }
@@ -271,6 +280,18 @@ fn App.answer(edit self, typed: Str) {
       @mark = none
     }
   }
+}
+
+// Without a mark only the hold's start is sent, and its end is respaced like any other cut.
+fn App.send(edit self, scope: Scope, typed: Str) {
+  wanted = target.parse(typed) else fail Mistake.bad_frame
+  (from, to) = @selection()
+  (first, last) = @lane().find_holds(from, to) else fail Refusal.no_hold
+  start = @lane().holds[first].start
+  end = if @mark is none { start } else { @lane().holds[last].end() }
+  frame = wanted.frame_from(start)
+  @change_sheet((edit shot, _) => shot.send(scope, start, end, frame))
+  (@frame, @mark) = (frame, none)
 }
 
 // The cursor stops at the ends of the shot.

@@ -16,6 +16,8 @@ pub table command_for(key: Key, mods: Mods) -> Command? {
   :enter                   | :plain => :ask(:drawing)
   :char('r')               | :plain => :ask(:layer_name)
   :char('L')               | :plain => :ask(:shot_length)
+  :char('t')               | :plain => :ask(:send)
+  :char('T')               | :plain => :ask(:send_all)
   :char('n')               | :plain => :new_drawing
   :delete or :char('x')    | :plain => :clear
   :char('p')               | :plain => :toggle_pin
@@ -51,6 +53,7 @@ pub const help = [
   ("Enter", "put up a drawing by name, to reuse one"),
   ("x", "blank the rest of this hold"),
   ("K J", "shift this hold, or the marked ones, earlier or later"),
+  ("t T", "send it to a frame, respacing this layer or all layers"),
   ("- +", "hold it for a frame less or more"),
   ("f", "hold it through the blank that follows"),
   ("p", "pin this pose to its frame (◆), or unpin it"),

@@ -55,6 +55,8 @@ test lanes_after {
   "\x1b[1;2A" => "f------- ab--...c z-------"  // Shift-Up
   "J"         => "f------- a--b--.c z-------"
   "\x1b[1;2B" => "f------- a--b--.c z-------"  // Shift-Down
+  "t+2\r"     => "f------- a---b-.c z-------"
+  "T2\r"      => "f------- ab---..c z-------"
   "k-"        => "f------- a-b-...c z-------"
   "+"         => "f------- a-b---.c z-------"
   "="         => "f------- a-b---.c z-------"

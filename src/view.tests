@@ -150,12 +150,22 @@ test "the shot's length is typed, and the cursor stays inside it" {
   expect shows("L{length}\r", ["The length has to be"])
 }
 
+test "t and T each say what they ask for, and are in the list of keys" {
+  expect shows("t+4", ["Send to frame: +4"]) and shows("T9", ["Send on all layers to frame: 9"])
+  expect screen_after("?").any(line => line.contains("t T send it to a frame"))
+}
+
+test "a send's refusal is shown only after Enter" {
+  expect not shows("t9", ["There's no drawing here."])
+  expect shows("t9\r", ["There's no drawing here."])
+}
+
 test "the list of keys takes no commands, and q only closes it" {
   expect screen_after("?").any(line => line.contains("move the cursor"))
   expect shows("?nqjn", ["1 ×", "2 A1"])
 }
 
-const every_key = "hjkl[]gGnxKJ-+fpvcC<>arDLuU?\r\x1b123"
+const every_key = "hjkl[]gGnxKJ-+fpvcC<>arDLtTuU?\r\x1b123"
 
 test "any keys on a screen of any size can be undone" (choices: List<u8>, columns: u8, rows: u8) {
   set_time_limit(120s)

@@ -1,6 +1,7 @@
 // What the program says to the person who uses it.
 import ./lane { Refusal, max_cycle_depth }
-import ./sheet { LayerRefusal, Sheet }
+import ./sheet { Anchored, LayerRefusal, Sheet }
+import ./spacing { NoRoom }
 import ./tally { Tally }
 
 fn frames(count: Int) -> Text { count.with_noun("frame", "frames") }
@@ -26,6 +27,19 @@ pub table layer_refusal(reason: LayerRefusal) -> Text {
   :only_layer       => "Refused: a sheet needs a layer."
   :already_in_front => "This layer is already in front."
   :already_at_back  => "This layer is already at the back."
+}
+
+pub fn anchored(anchor: Anchored) -> Text {
+  match anchor {
+    :first_frame => "Refused: a hold that starts on frame 1 has to stay there."
+    :pin(layer, hold) =>
+      "Refused: {hold.content.pose()} on {layer} is pinned to frame {hold.start}."
+  }
+}
+
+pub fn no_room(room: NoRoom) -> Text {
+  (earliest, latest) = (room.earliest.with_commas(), room.latest.with_commas())
+  "Refused: there's only room for it to start from frame {earliest} to {latest}."
 }
 
 pub fn totals(shot: Sheet, counted: Tally) -> Text {
