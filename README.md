@@ -94,4 +94,4 @@ Before the editor exits with 0 after a change, it reads the file again and check
 | view.stet, grid.stet, keys.stet | The screen and its keys |
 | printout.stet, marks.stet, wording.stet | The printed sheet, and the marks and words that it shares with the screen |
 | main.stet, sheet_file.stet, sample.stet | The command line, saving, and the sample shot |
-| model.tests, shot_model.tests | The frame-by-frame model, of a lane and of a whole shot |
+| model.tests, shot_model.tests, send_model.tests | The frame-by-frame model, of a lane, of a whole shot and of a send |

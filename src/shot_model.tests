@@ -1,8 +1,9 @@
 // Extends the frame-by-frame model to a whole shot, whose length and layers change between moves.
 // The real side is driven by the commands that keys send.
 import json
-import ./app { App, Command }
+import ./app { App, Command, Question }
 import ./model { Slots, Spot, Step, crowd, every_move, expect_same, is_fair, model_step, nudge }
+import ./send_model { Send, model_send }
 import ./sheet { Sheet }
 import ./sheet_file
 
@@ -15,6 +16,7 @@ type Action =
   | add_layer(Place)
   | remove_layer(Place)
   | restack(Place, Bool)
+  | send(Place, is_on_all: Bool, cursor: Spot, mark: Spot?, frame: Spot)
 
 // Returns none for an action that's refused.
 fn model_action(was: List<Slots>, action: Action, id: Int) -> List<Slots>? {
@@ -39,6 +41,12 @@ fn model_action(was: List<Slots>, action: Action, id: Int) -> List<Slots>? {
       other = layer + nudge(is_backward)
       if other < 0 or other > last { return none }
       now.swap(layer, other)
+    }
+    :send(place, is_on_all, spot, marked, frame) => {
+      (cursor, mark) = (min(spot, was[0].size), marked.map(mark => Int(min(mark, was[0].size))))
+      send = Send { layer: min(place, last), is_on_all, cursor, mark, frame }
+      :sent(lanes) = model_send(was, send) else return none
+      now = lanes
     }
   }
 
@@ -65,6 +73,11 @@ fn commands_for(action: Action) -> List<Command> {
     :add_layer(place) => to_layer(place) + [:add_layer]
     :remove_layer(place) => to_layer(place) + [:remove_layer]
     :restack(place, is_backward) => to_layer(place) + [:restack(nudge(is_backward))]
+    :send(place, is_on_all, cursor, mark, frame) => {
+      choosing = if mark is some(marked) { marking(marked, cursor) } else { to_frame(cursor) }
+      question: Question = if is_on_all { :send_all } else { :send }
+      to_layer(place) + choosing + [:ask(question), :answer("{frame}")]
+    }
   }
 }
 
@@ -100,10 +113,14 @@ fn Pair.act(edit self, action: Action) {
   expect_same(@app.sheet, @app.tally.value, @lanes)
 }
 
+fn blank_shot() -> Pair {
+  blank: Slots = List.filled(model.length, none)
+  Pair { app: App.new(Sheet.new(model.length, "back")), lanes: [blank] }
+}
+
 // A crowded lane, behind one that has a cycle to the end of the shot.
 fn crowded_shot() -> Pair {
-  blank: Slots = List.filled(model.length, none)
-  var pair = Pair { app: App.new(Sheet.new(model.length, "back")), lanes: [blank] }
+  var pair = blank_shot()
   for step in crowd { pair.act(:move(0, step)) }
   pair.act(:add_layer(0))
   for step in [Step.expose(2, :c), :expose(3, :a), :nest(2, 4)] { pair.act(:move(0, step)) }
@@ -137,4 +154,73 @@ test "every move agrees with the model after each change to the shot" {
     tried.act(:move(1, move))
     tried.act(:set_length(model.length))
   }
+}
+
+// Tries one send from the front layer to each frame, and also compares why it's refused.
+fn Pair.send_everywhere(self, is_on_all: Bool, cursor: Spot, mark: Spot?) {
+  for frame in 1..=model.length {
+    var tried = copy self
+    tried.act(:send(0, is_on_all, cursor, mark, frame))
+    said = tried.app.refusal else ""
+    match model_send(@lanes, Send { layer: 0, is_on_all, cursor, mark, frame }) {
+      :sent(_) => expect tried.app.frame == frame and tried.app.mark is none
+      :no_hold => expect said.contains("no drawing")
+      :anchored => expect said.contains("is pinned") or said.contains("starts on frame 1")
+      :no_room(allowed) => expect said.ends_with(" {allowed[0]} to {allowed[allowed.size - 1]}.")
+    }
+  }
+}
+
+fn Pair.add_layer(edit self, steps: [Step]) {
+  @act(:add_layer(0))
+  for step in steps { @act(:move(0, step)) }
+}
+
+test "every send on a crowded lane agrees with the model" {
+  var pair = crowded_shot()
+  pair.act(:restack(0, true))
+  pair.act(:move(0, :toggle_pin(each(1, 4, 8))))
+  is_on_all = each(false, true)
+  for cursor in 1..=model.length {
+    pair.send_everywhere(is_on_all, cursor, none)
+    for mark in 1..=cursor { pair.send_everywhere(is_on_all, cursor, mark) }
+  }
+}
+
+test "T agrees with the model wherever another layer's cycle lies, even across an anchor" {
+  start = each(1..model.length)
+  for end in start + 2..=model.length + 1 {
+    for pass in 2..=end - start {
+      var pair = blank_shot()
+      pair.add_layer([:expose(start, :a), :nest(start, start + pass - 1)])
+      if end <= model.length { pair.act(:move(0, :clear(end))) }
+      pair.add_layer([:expose(2, :a), :expose(5, :b), :expose(6, :c), :expose(9, :a)])
+      for pin in [1, 2, 9] {  // Frame 1 is blank, so at first nothing is pinned.
+        pair.act(:move(0, :toggle_pin(pin)))
+        for mark in [none, some(5), some(6)] { pair.send_everywhere(true, 5, mark) }
+      }
+    }
+  }
+}
+
+test "after T, a shot without cycles needs exactly the same pictures" (
+  steps: List<(Place, Step)>,
+  mark: Spot?,
+  frame: Spot,
+) {
+  var pair = blank_shot()
+  pair.add_layer([:expose(2, :a), :expose(5, :b)])
+  for (place, step) in steps {
+    if step is not :nest(_, _) { pair.act(:move(place, step)) }
+  }
+
+  needed = pictures(pair.app.sheet)
+  for cursor in 1..=model.length {
+    pair.act(:send(0, true, cursor, mark, frame))
+    expect pictures(pair.app.sheet) == needed
+  }
+}
+
+fn pictures(shot: Sheet) -> Set<List<Text>> {
+  Set.of(List.filled_by(shot.length, at => shot.picture_at(at + 1)))
 }
