@@ -5,7 +5,7 @@ import unicode
 import ./lane { Frames, Lane, Move, Name, Nudge, Refusal }
 import ./marks
 import ./names
-import ./sheet { Anchored, LayerRefusal, Scope, Sheet, max_length }
+import ./sheet { Anchored, LayerRefusal, Scope, Send, Sheet, max_length }
 import ./spacing { NoRoom }
 import ./tally { Tally }
 import ./target
@@ -284,13 +284,15 @@ fn App.answer(edit self, typed: Str) {
 
 // Without a mark only the hold's start is sent, and its end is respaced like any other cut.
 fn App.send(edit self, scope: Scope, typed: Str) {
+  proved require scope.has(@layer)
+
   wanted = target.parse(typed) else fail Mistake.bad_frame
   (from, to) = @selection()
   (first, last) = @lane().find_holds(from, to) else fail Refusal.no_hold
   start = @lane().holds[first].start
   end = if @mark is none { start } else { @lane().holds[last].end() }
   frame = wanted.frame_from(start)
-  @change_sheet((edit shot, _) => shot.send(scope, start, end, frame))
+  @change_sheet((edit shot, _) => shot.send(Send { scope, start, end, frame }))
   (@frame, @mark) = (frame, none)
 }
 

@@ -129,8 +129,47 @@ pub fn Lane.set_length(edit self, length: Frames) {
   @length = length
 }
 
+// Whether a hold starts on this frame or ends before it, or the lane does.
+pub spec fn Lane.has_cut(self, frame: Int) -> Bool {
+  frame == 1
+    or frame == @length + 1
+    or any hold in @holds { hold.start == frame or hold.end() == frame }
+}
+
+// With the cut on each frame f at `places[f]`, each drawing has a frame and each cycle a whole
+// pass.
+pub spec fn Lane.fits_in(self, places: [Int]) -> Bool {
+  places.size == @length + 2
+    and places[1] == 1
+    and places[@length + 1] == @length + 1
+    and every hold in @holds {
+      places[hold.end()] - places[hold.start] >= hold.content.fewest_frames()
+    }
+}
+
+pub spec fn is_respaced(was: Lane, now: Lane, places: [Int]) -> Bool {
+  places.size == was.length + 2
+    and now.length == was.length
+    and now.holds.size == was.holds.size
+    and every i, hold in was.holds {
+      now.holds[i].start == places[hold.start]
+        and now.holds[i].end() == places[hold.end()]
+        and now.holds[i].content == hold.content
+        and now.holds[i].is_pinned == hold.is_pinned
+    }
+}
+
 // Moves whatever starts or ends on each frame f to `places[f]`.
 pub fn Lane.respaced(self, places: [Int]) -> Lane {
+  proved require @fits_in(places)
+  proved require every later in 1..places.size {
+    every cut in 1..later {
+      if @has_cut(cut) and @has_cut(later) { places[cut] < places[later] }
+    }
+  }
+
+  claim is_respaced(self, result, places)
+
   holds = @holds.map(hold => {
     Hold { ..hold, start: places[hold.start], frames: places[hold.end()] - places[hold.start] }
   })

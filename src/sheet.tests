@@ -42,7 +42,7 @@ test "a shot can't end before a drawing has been seen" {
 
 fn sent(strips: [Str], scope: Scope, start: Frames, end: Frames, frame: Int) -> List<Text> {
   var sheet = sheet_of(strips)
-  sheet.send(scope, start, end, frame)
+  sheet.send(Send { scope, start, end, frame })
   strips_of(sheet)
 }
 
@@ -67,6 +67,15 @@ test "holds that are sent together keep their timing, unless the last ends on an
 test "an anchor can't be sent, and the earliest pin in the way is named" {
   strips = ["a-b-C-d-", "e--F----"]
   expect sent(strips, :all_layers, 1, 1, 2) fails Anchored.first_frame
-  expect sent(strips, :all_layers, 5, 5, 5) fails Anchored.pin("L1", Hold { start: 5, .. })
-  expect sent(strips, :all_layers, 3, 7, 2) fails Anchored.pin("L2", Hold { start: 4, .. })
+  expect sent(strips, :all_layers, 5, 5, 5) fails Anchored.pin(Pin {
+    layer: "L1",
+    pose: "c",
+    frame: 5,
+  })
+
+  expect sent(strips, :all_layers, 3, 7, 2) fails Anchored.pin(Pin {
+    layer: "L2",
+    pose: "f",
+    frame: 4,
+  })
 }

@@ -32,8 +32,7 @@ pub table layer_refusal(reason: LayerRefusal) -> Text {
 pub fn anchored(anchor: Anchored) -> Text {
   match anchor {
     :first_frame => "Refused: a hold that starts on frame 1 has to stay there."
-    :pin(layer, hold) =>
-      "Refused: {hold.content.pose()} on {layer} is pinned to frame {hold.start}."
+    :pin(pin) => "Refused: {pin.pose} on {pin.layer} is pinned to frame {pin.frame}."
   }
 }
 
