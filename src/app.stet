@@ -130,6 +130,9 @@ pub fn App.run(edit self, command: Command) {
   claim if command.only_looks() { has_same_work(old self, self) }
   claim if command is :shift(_) | :resize(_) | :fill { retimes_one_lane(old self, @sheet) }
 
+  // A pose that's sent starts on the cursor's new frame, and nothing is marked.
+  claim if command is :answer(_) and @refusal is none { sends_as_asked(old self, self) }
+
   // The screen and the next command look up the layer and the frame that the cursor is on.
   claim if (old self).has_cursor_on_sheet() { @has_cursor_on_sheet() }
 
@@ -192,6 +195,7 @@ fn App.restore(edit self, version: Version) -> Version {
 fn App.try_command(edit self, command: Command) {
   claim if succeeds and command is not :undo | :redo { keeps_every_pin(old self, @sheet, command) }
   claim if succeeds { follows_history(old self, self, command) }
+  claim if succeeds and command is :answer(_) { sends_as_asked(old self, self) }
 
   match command {
     :step(frames) => @go_to(@frame + frames)

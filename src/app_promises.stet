@@ -41,6 +41,26 @@ spec fn retimes_one_lane(was: App, now: Sheet) -> Bool {
   }
 }
 
+// If the question was where to send the selected holds, they've been sent to where the cursor is.
+spec fn sends_as_asked(was: App, now: App) -> Bool {
+  scope: Scope = match was.question {
+    some(:send) => :one_layer(was.layer)
+    some(:send_all) => :all_layers
+    else => return true
+  }
+
+  held = was.sheet.layers.get(was.layer)?.lane else return false
+  (from, to) = was.selection()
+  (first, last) = held.find_holds(from, to) else return false
+  now.mark is none and any send: Send {
+    send.scope == scope
+      and send.start == held.holds[first].start
+      and send.frame == now.frame
+      and send.end == (if was.mark is none { send.start } else { held.holds[last].end() })
+      and sheet.is_sent(was.sheet, now.sheet, send)
+  }
+}
+
 // Each pinned pose is still pinned to its frame, on the same layer.
 spec fn keeps_every_pin(was: App, now: Sheet, command: Command) -> Bool {
   every index, layer in was.sheet.layers {
