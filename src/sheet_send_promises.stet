@@ -84,3 +84,41 @@ spec fn has_blank_before(held: Lane, index: Int) -> Bool {
   (held.holds.get(index - 1)?.end() else 1)
     < if held.holds.get(index) is some(hold) { hold.start } else { held.length + 1 }
 }
+
+// Holds that started together still do, and one that started before another still does.
+pub proof fn sending_keeps_step(was: Sheet, now: Sheet, send: Send, one: Size, other: Size) {
+  require is_sent(was, now, send) and one < was.layers.size and other < was.layers.size
+  require send.scope.has(one) and send.scope.has(other)
+  claim every i, hold in was.layers[one].lane.holds {
+    every j, beside in was.layers[other].lane.holds {
+      (now.layers[one].lane.holds[i].start - now.layers[other].lane.holds[j].start).sign()
+        == (hold.start - beside.start).sign()
+    }
+  }
+}
+
+// After a send on all the layers, a shot without cycles needs exactly the same pictures.
+pub proof fn sending_all_keeps_pictures(was: Sheet, now: Sheet, send: Send) {
+  require is_sent(was, now, send) and send.scope is :all_layers and not was.has_cycle()
+  claim has_pictures_of(now, was) and has_pictures_of(was, now)
+
+  prove every places: List<Int> {
+    if was.is_spacing(places, send) and is_moved_to(was, now, send.scope, places) {
+      has_pictures_of(now, was) and has_pictures_of(was, now)
+    }
+  } by {
+    places_keep_pictures(was, now, send, places)
+  }
+}
+
+spec fn Sheet.has_cycle(self) -> Bool {
+  any layer in @layers {
+    any hold in layer.lane.holds { hold.content is :cycle(_) }
+  }
+}
+
+spec fn has_pictures_of(shot: Sheet, other: Sheet) -> Bool {
+  every frame in 1..=other.length {
+    any own in 1..=shot.length { shot.shown_at(own) == other.shown_at(frame) }
+  }
+}

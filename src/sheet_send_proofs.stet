@@ -129,3 +129,72 @@ proof fn respacing_sends(was: Sheet, now: Sheet, send: Send, places: List<Int>) 
     }
   }
 }
+
+// The last cut up to `from` whose place isn't after this frame.
+spec fn last_cut(shot: Sheet, places: [Int], frame: Int, from: Int) -> Int {
+  require 1 <= from < places.size and places[1] <= frame
+  claim 1 <= result <= from and shot.has_cut(:all_layers, result) and places[result] <= frame
+  claim every cut in result + 1..=from { not shot.has_cut(:all_layers, cut) or places[cut] > frame }
+  decreases from
+
+  if shot.has_cut(:all_layers, from) and places[from] <= frame { return from }
+  last_cut(shot, places, frame, from - 1)
+}
+
+// The same cuts come up to `frame` before the send as come up to `moved` after it.
+spec fn follows_same_cuts(was: Sheet, places: [Int], frame: Int, moved: Int) -> Bool {
+  every cut, place in places {
+    if was.has_cut(:all_layers, cut) { (cut <= frame) == (place <= moved) }
+  }
+}
+
+proof fn shows_same_picture(was: Sheet, now: Sheet, places: [Int], frame: Int, moved: Int) {
+  require is_moved_to(was, now, :all_layers, places) and not was.has_cycle()
+  require follows_same_cuts(was, places, frame, moved)
+  claim now.shown_at(moved) == was.shown_at(frame)
+
+  prove every index, layer in was.layers {
+    now.layers[index].lane.shown_at(moved) == layer.lane.shown_at(frame)
+  } by {
+    prove every hold in layer.lane.holds {
+      was.has_cut(:all_layers, hold.start) and was.has_cut(:all_layers, hold.end())
+    }
+  }
+
+  stacks_alike(was.layers, now.layers, frame, moved)
+}
+
+proof fn stacks_alike(was: [Layer], now: [Layer], frame: Int, moved: Int) {
+  require now.size == was.size
+  require every index, layer in was {
+    now[index].lane.shown_at(moved) == layer.lane.shown_at(frame)
+  }
+
+  claim now.filter_map(layer => layer.lane.shown_at(moved))
+    == was.filter_map(layer => layer.lane.shown_at(frame))
+
+  if was.size > 0 {
+    stacks_alike(was[..was.size - 1], now[..now.size - 1], frame, moved)
+  }
+}
+
+proof fn places_keep_pictures(was: Sheet, now: Sheet, send: Send, places: [Int]) {
+  require was.is_spacing(places, send) and is_moved_to(was, now, send.scope, places)
+  require send.scope is :all_layers and not was.has_cycle()
+  claim has_pictures_of(now, was) and has_pictures_of(was, now)
+
+  prove was.layers[0].lane.fits_in(places) and now.length == was.length
+  prove every frame in 1..=was.length {
+    any own in 1..=now.length { now.shown_at(own) == was.shown_at(frame) }
+  } by {
+    cut = last_cut(was, range_list(0, places.size), frame, was.length)
+    prove 1 <= places[cut] <= now.length
+    shows_same_picture(was, now, places, frame, places[cut])
+  }
+
+  prove every frame in 1..=now.length {
+    any own in 1..=was.length { was.shown_at(own) == now.shown_at(frame) }
+  } by {
+    shows_same_picture(was, now, places, last_cut(was, places, frame, was.length), frame)
+  }
+}
