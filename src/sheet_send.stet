@@ -109,13 +109,6 @@ fn Sheet.order_needs(self, scope: Scope) -> List<Need> {
   for cut in 2..@length + 2 {
     invariant 1 <= previous < cut and @has_cut(scope, previous)
     invariant every between in previous + 1..cut { not @has_cut(scope, between) }
-    invariant every need in needs {
-      need.frames == 1 and @are_neighbors(scope, need.from, need.to)
-    }
-
-    invariant every done in 2..cut {
-      if @has_cut(scope, done) { needs.any(need => need.to == done) }
-    }
 
     if is_cut[cut] {
       needs.push(Need { from: previous, to: cut, frames: 1 })

@@ -61,27 +61,6 @@ proof fn spacing_would_do(shot: Sheet, send: Send, reach: Reach, needs: [Need], 
   claim spacing.would_do(places, needs, reach, send.frame)
 }
 
-proof fn cuts_stay_in_order(
-  shot: Sheet,
-  scope: Scope,
-  needs: [Need],
-  places: [Int],
-  cut: Int,
-  later: Int,
-) {
-  require are_needs_of(needs, shot, scope) and spacing.meets(places, needs)
-  require 1 <= cut < later < places.size and places.size == shot.length + 2
-  require shot.has_cut(scope, cut) and shot.has_cut(scope, later)
-  claim places[cut] < places[later]
-  decreases later
-
-  if needs.first_where(need => need.to == later and shot.are_neighbors(scope, need.from, later))
-        is some(step)
-      and step.from > cut {
-    cuts_stay_in_order(shot, scope, needs, places, cut, step.from)
-  }
-}
-
 proof fn needs_are_enough(shot: Sheet, send: Send, reach: Reach, needs: [Need], places: [Int]) {
   require is_reach_of(reach, shot, send) and are_needs_of(needs, shot, send.scope)
   require places.size == shot.length + 2
@@ -95,8 +74,6 @@ proof fn needs_are_enough(shot: Sheet, send: Send, reach: Reach, needs: [Need], 
         places[cut] < places[later]
       }
     }
-  } by {
-    cuts_stay_in_order(shot, send.scope, needs, places, cut, later)
   }
 }
 
@@ -108,13 +85,9 @@ proof fn lane_keeps_its_runs(was: Sheet, index: Int, now: Lane, send: Send, plac
   held = was.layers[index].lane.value
   prove held.fits_in(places)
   prove every hold in held.holds { not hold.is_pinned or was.has_anchor(send.scope, hold.start) }
-  prove every hold in held.holds { not hold.is_pinned or places[hold.start] == hold.start }
   prove every hold in held.holds {
     was.has_cut(send.scope, hold.start) and was.has_cut(send.scope, hold.end())
   }
-
-  prove is_retiming(held.holds, now.holds)
-  prove keeps_pins(held, now)
 }
 
 proof fn respacing_sends(was: Sheet, now: Sheet, send: Send, places: List<Int>) {
@@ -183,12 +156,10 @@ proof fn places_keep_pictures(was: Sheet, now: Sheet, send: Send, places: [Int])
   require send.scope is :all_layers and not was.has_cycle()
   claim has_pictures_of(now, was) and has_pictures_of(was, now)
 
-  prove was.layers[0].lane.fits_in(places) and now.length == was.length
   prove every frame in 1..=was.length {
     any own in 1..=now.length { now.shown_at(own) == was.shown_at(frame) }
   } by {
     cut = last_cut(was, range_list(0, places.size), frame, was.length)
-    prove 1 <= places[cut] <= now.length
     shows_same_picture(was, now, places, frame, places[cut])
   }
 

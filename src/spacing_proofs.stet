@@ -186,6 +186,8 @@ proof fn two_passes_are_enough(
   claim meets(pulled, needs) and reach.sends_to(pulled, frame)
 
   floor = range_list(0, pushed.size).map(cut => min(pushed[cut], fitting[cut]))
+
+  // Both meet a need that ends on a respaced cut, and they agree on every other cut.
   prove meets(floor, needs)
   prove every need in needs { pulled[need.to] >= floor[need.to] } by {
     pulled_no_further(pushed, pulled, floor, needs, reach, need.to)
