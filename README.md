@@ -36,7 +36,7 @@ The longest shot is an hour, which is 86,400 frames. `L` refuses more. A longer 
 
 On a new sheet, `njjnjjnjvgc` puts up three drawings on twos and cycles them to the end of the shot. `n` counts on from the drawing before, so walk_01 is followed by walk_02.
 
-`t` and `T` respace as far as the nearest pinned pose on each side, or else the end of the shot. `t` only heeds its own layer's pins. If there's no room, the refusal gives the earliest and the latest frame that would do.
+`t` and `T` respace as far as the nearest anchor on each side, which is a pinned pose or an end of the shot. `t` only heeds its own layer's pins. If there's no room, the refusal gives the earliest and the latest frame that would do.
 
 If you've changed the sheet and its file doesn't hold it at the end, the sheet's JSON is printed and the exit code is 1.
 
@@ -59,6 +59,12 @@ Of every command that a key sends:
 - A new drawing never has the name of one that's on the sheet, in any case.
 - A sheet counts as changed from its first change on, even if that's undone, and never before.
 
+Of sending a pose:
+- Every layer keeps the same holds and blanks, in the same order. No pinned pose moves, nor any start of a hold or a blank outside the two nearest anchors, and `t` leaves the other layers alone.
+- The sent hold starts on the frame where the cursor ends up, and the mark is gone. Whatever starts within the marked holds moves by the same number of frames, and so does their end, unless it's an anchor.
+- On the layers worked on, holds that started together still do, and one that started before another still does. After `T`, a shot without cycles needs exactly the same pictures.
+- Once the answer has been read and the holds found, a send is refused only if an anchor is at their start or inside them, or if no spacing at all would fit.
+
 Of the longest shot:
 - No sheet of more than 86,400 frames is edited, brought back by undo or redo, or printed.
 
@@ -71,12 +77,14 @@ The proofs start at a command, and stop at the numbers that are handed over to b
 
 ## What's only tested
 - That each fair command is allowed and acts on the holds under the cursor or the mark, and just how their neighbors give way. These are compared with a frame-by-frame model, which also changes the shot's length and adds, deletes and restacks layers.
+- How a send's answer is read, which holds it takes, just which frames the in-betweens go to, and what a refusal says, including the earliest and the latest frame. The model checks these too, apart from the answer's forms and which pin is named.
+- That a send on ten minutes of twenty layers takes under a second.
 - That every length up to 86,400 frames is allowed, and that a longer one's refusal gives the limit.
 - Which number a new drawing gets.
 - Which command each key sends, where the cursor goes, and how the screen and the printout are worded and laid out.
 - That each frame's drawing can be read from the screen and the printout, how wide each lane is and which are shown, and that no name can send a command to the terminal.
 - That the editor nests cycles at most 64 deep, and that a typed name matches a drawing in any case.
-- Saving and reading back, including how soon it happens while keys are waiting, Ctrl-Z and signals, a crash, a full or failing disk, two editors on one file, and a file that's replaced or deleted.
+- Saving and reading back, including how soon it happens while keys are waiting, Ctrl-Z and signals, a crash, a full or failing disk, two editors on one file, and a file that's replaced or deleted. The half second that a save takes on a frozen terminal was only measured by hand.
 
 ## What's checked as it runs
 A file is refused if its shot is over an hour, a lane doesn't fit the shot, two holds overlap, or a drawing would never be seen. That a cycle's pass starts with a drawing and has no pins is checked whenever one is read or made.
@@ -87,8 +95,8 @@ Before the editor exits with 0 after a change, it reads the file again and check
 | In src/ | What it has |
 |-|-|
 | lane.stet and its parts, lane_*.stet | One lane: its holds, cycles, moves and rules |
-| sheet.stet, sheet_send.stet | The stack of layers, and sending a pose on them |
-| spacing.stet, target.stet | Where the cuts go when a pose is sent, and reading the frame that it's sent to |
+| sheet.stet and its parts, sheet_send*.stet | The stack of layers, and sending a pose on them, with its rules |
+| spacing.stet, spacing_proofs.stet, target.stet | Where a sent pose's in-betweens go, why they fit whenever any spacing would, and reading the frame that's asked for |
 | tally.stet, tally_proofs.stet | The counts, and why the frames that they skip can show nothing new |
 | app.stet, app_promises.stet, names.stet | The cursor, the commands and undo, the rules that they keep, and the names of new drawings |
 | view.stet, grid.stet, keys.stet | The screen and its keys |
