@@ -1,7 +1,8 @@
 # Notes
 
 ## Open questions
-None.
+- Should `i` and `d` carry later pinned poses along? Their ticket says that whatever follows moves, and doesn't mention pins. But rule 2 and SPEC.md say that a move which would shift a pinned pose is refused. So both keys are refused until every pose after the cursor's frame is unpinned.
+- Should `d` drop a drawing that's up for just the cursor's frame? The ticket only says that a blank of one frame is gone. By rule 3 it's refused, so on a layer that's on ones, blank that frame with `x` first.
 
 ## Rules that must always hold
 1. Every lane adds up to exactly the length of the shot, blanks included.
@@ -16,6 +17,9 @@ None.
 10. Sending a pose keeps the same holds and blanks, in the same order, on every layer. No pinned pose moves, and no cut outside the two anchors.
 11. On the layers that a send works on, holds that started together still do, and one that started before another still does. So after `T`, a shot without cycles needs exactly the same pictures.
 12. A send is refused for want of room only when no spacing would fit.
+13. After `i` or `d`, holds that started together, on any layers, still do.
+14. After `i`, a shot without cycles needs exactly the same pictures.
+15. When `i` has added a frame, `d` straight afterwards gives back exactly the sheet that I had.
 
 ## Other rules
 - Shifting, stretching or shrinking reaches only the holds that touch the moved one. A neighbor with no frame to spare refuses the move, and isn't pushed along. To move a run of drawings together, mark it first.
@@ -29,13 +33,15 @@ None.
 - With a mark, the first marked hold is sent. Every cut from the marked holds' start to the end of the last moves by the same number of frames, and the second side begins at that end. If the end is an anchor, it stays. A marked blank before or after those holds doesn't count.
 - After a send, the cursor is on the sent hold's first frame and the mark is gone, even if the hold was there already, which leaves nothing to undo. A refusal or Esc keeps both where they were.
 - A send's question always opens, and is refused only after Enter. The reason is the first of these: the answer is empty, or isn't a number with or without `+` or `-`; there's no hold; an anchor is at the sent hold's start or inside the marked holds, even for `+0`; the frame has no room or isn't in the shot, however large its number. The earliest pin in the way is named with its layer, and a lack of room gives the earliest and the latest frame allowed. Those have commas between their thousands, so an answer may too.
+- `i` and `d` *ripple*: on every layer, the hold or the blank on the cursor's frame gets a frame longer or shorter, and whatever follows moves with its end. A blank of one frame is gone after `d`. A cycle counts as one hold, and gains or loses the frame at its end. They ignore the mark, and end it. The cursor keeps its layer and its frame's number, or goes to the last frame if that number is gone.
+- A ripple is refused if the shot would have no frames or be over an hour. Otherwise it's refused if, on any layer, a pinned pose starts after the cursor's frame, or `d` would leave a drawing no frames or a cycle less than a whole pass. That refusal names the frontmost such layer, and its earliest hold in the way. A pinned pose that starts on or before the cursor's frame is no obstacle. A refusal keeps the cursor and the mark.
 - A drawing that's put up lasts to the end of the hold or the blank that was there. On a hold's first frame, that replaces the hold, and `x` erases it, even if it's a cycle. Both are refused if it's pinned.
 - A cycle's pass runs from the start of the first marked hold to the last marked frame, and repeats up to the next hold. It may stop partway through a repeat, but a move that leaves it less than one whole pass is refused.
 - A cycle moves, stretches and is pinned as one hold, and always begins with its first drawing. So only the first of the holds that are nested may be pinned.
 - Unnesting leaves one pass, and the frames of the repeats become blank. That's how to change a cycle's own timing.
 - Cycles nest at most 64 deep, since a much deeper sheet couldn't be read back from its file. A file that was nested deeper by hand still opens, up to 84 deep, and can be edited and saved.
 - Alt and a letter is read as Esc and then that letter, so it closes a question and runs the letter's command.
-- A new sheet has 48 frames, and a second is 24. When the length changes, a hold that lasted to the old end lasts to the new one.
+- A new sheet has 48 frames, and a second is 24. When `L` changes the length, a hold that lasted to the old end lasts to the new one.
 - `n` counts on from the hold at or before the cursor, or else the lane's first, and in a cycle from its first drawing. It adds one to the number at the end of that name, keeps at least as many digits, and goes on past every name that's on the sheet, in any case, on any layer. A name with no number counts as 0, and a number may have any length. A blank lane starts its own series, with the first letter whose 1 is free, or else shares A.
 - A drawing is known by its name, on every layer. A typed name that differs from one on the sheet only in case means that drawing. Names in a file are compared exactly.
 - Undo goes back to the start of the session, without a limit, and takes back pins like any other change.
