@@ -129,6 +129,21 @@ pub fn Lane.set_length(edit self, length: Frames) {
   @length = length
 }
 
+// Makes the hold or the blank on this frame a frame longer or shorter, and the lane with it.
+// Whatever follows moves with its end.
+pub fn Lane.rippled(self, frame: Frames, by: Nudge) -> Lane {
+  require frame <= @length and @length + by >= 1
+
+  length = @length + by
+  holds = @holds.map(hold => {
+    start = if hold.start > frame { hold.start + by } else { hold.start }
+    end = if hold.end() > frame { hold.end() + by } else { hold.end() }
+    hold.retimed(start, end, length)
+  })
+
+  Lane { length, holds }
+}
+
 // Whether a hold starts on this frame or ends before it, or the lane does.
 pub spec fn Lane.has_cut(self, frame: Int) -> Bool {
   frame == 1

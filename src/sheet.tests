@@ -79,3 +79,47 @@ test "an anchor can't be sent, and the earliest pin in the way is named" {
     frame: 4,
   })
 }
+
+fn rippled(strips: [Str], frame: Frames, by: lane.Nudge) -> List<Text> {
+  var sheet = sheet_of(strips)
+  sheet.ripple(frame, by)
+  strips_of(sheet)
+}
+
+test "a ripple stretches or shrinks what's on the frame, and moves what follows" {
+  strips = ["a-b-c", "d-.e.", "....."]
+  expect rippled(strips, 3, 1) == ["a-b--c", "d-..e.", "......"]
+  expect rippled(strips, 3, -1) == ["a-bc", "d-e.", "...."]
+  expect rippled(strips, 5, 1) == ["a-b-c-", "d-.e..", "......"]
+}
+
+test "two holds of one drawing stay two when the blank between them goes" {
+  expect rippled(["a.a"], 2, -1) == ["aa"]
+}
+
+test "a pinned pose can stretch or shrink in a ripple, but can't be moved by one" {
+  strips = ["a-----", "b-C-d-"]
+  expect rippled(strips, each(3, 4), 1) == ["a------", "b-C--d-"]
+  expect rippled(strips, each(3, 4), -1) == ["a----", "b-Cd-"]
+  expect rippled(strips, 2, each(1, -1)) fails RippleRefusal.on_layer("L2", :pinned(_))
+}
+
+test "a ripple can't take a drawing's only frame, or cut into a cycle's only pass" {
+  expect rippled(["a--", ".b."], 2, -1) fails RippleRefusal.on_layer("L2", :squeezed(_))
+
+  var sheet = sheet_of(["a-b--"])
+  sheet.apply(0, :nest(1, 4))
+  sheet.ripple(1, -1)
+  expect strips_of(sheet) == ["a-b-"]
+  expect sheet.ripple(each(1..=4), -1) fails RippleRefusal.on_layer("L1", :squeezed(_))
+}
+
+test "a ripple leaves a shot of one frame to an hour" {
+  expect rippled([each(".", "a", "A")], 1, -1) fails RippleRefusal.only_frame
+
+  var sheet = Sheet.new(86_399, "L1")
+  sheet.ripple(1, 1)
+  expect sheet.ripple(1, 1) fails RippleRefusal.longest_shot
+  sheet.ripple(86_400, -1)
+  expect sheet.length == 86_399
+}

@@ -1,0 +1,21 @@
+// Adding a frame to the middle of a shot, or taking one out.
+part of sheet
+
+pub type RippleRefusal = only_frame | longest_shot | on_layer(layer: Name, reason: lane.Refusal)
+
+// Adds a frame at this one, for 1, or takes this one out, for -1, if every lane allows it.
+pub fn Sheet.ripple(edit self, frame: Frames, by: lane.Nudge) {
+  require frame <= @length
+
+  length = Frames.of(@length + by) else fail RippleRefusal.only_frame
+  if length > max_length { fail RippleRefusal.longest_shot }
+  @layers = @layers.map(layer => {
+    changed = layer.lane.rippled(frame, by) catch reason {
+      fail RippleRefusal.on_layer(layer.name, reason)
+    }
+
+    Layer { ..layer, lane: Frozen.of(changed) }
+  })
+
+  @length = length
+}
