@@ -18,7 +18,7 @@ A name starts a hold and `│` continues it, `×` starts a blank, `◆` is a pin
     tmp/main shot.json            # edits that sheet or starts it, and saves as you go
     tmp/main --print shot.json    # prints every frame, each lane's timing and the counts
 
-The longest shot is an hour, which is 86,400 frames. `L` refuses more. A longer file is refused, by the editor and by `--print`, with exit code 1, and is left untouched.
+The longest shot is an hour, which is 86,400 frames. `L` and `i` refuse more. A longer file is refused, by the editor and by `--print`, with exit code 1, and is left untouched.
 
 | Keys | What they do |
 |-|-|
@@ -27,6 +27,7 @@ The longest shot is an hour, which is 86,400 frames. `L` refuses more. A longer 
 | `K` `J` | shift the hold, or the marked holds, a frame earlier or later |
 | `t` `T` | send the hold, or the marked holds, to a frame such as `17`, `+4` or `-4`, and respace the in-betweens on this layer, or on all the layers together |
 | `-` `+`, `f` | hold it for a frame less or more, or through the blank that follows |
+| `i` `d` | add a frame at the cursor, or take the cursor's frame out, on all the layers |
 | `p` | pin or unpin the pose |
 | `v`, `c`, `C` | mark from here, repeat the marked frames as a cycle, or unnest a cycle |
 | `<` `>` | bring the layer forward, or send it back |
@@ -37,6 +38,8 @@ The longest shot is an hour, which is 86,400 frames. `L` refuses more. A longer 
 On a new sheet, `njjnjjnjvgc` puts up three drawings on twos and cycles them to the end of the shot. `n` counts on from the drawing before, so walk_01 is followed by walk_02.
 
 `t` and `T` respace as far as the nearest anchor on each side, which is a pinned pose or an end of the shot. `t` only heeds its own layer's pins. If there's no room, the refusal gives the earliest and the latest frame that would do.
+
+`i` and `d` make the hold or the blank on the cursor's frame a frame longer or shorter on every layer, and whatever follows moves with it. A cycle gains or loses the frame at its end. Both are refused if a pinned pose starts after that frame, on any layer, so unpin it first. `d` is also refused if it would take a drawing's only frame, leave a cycle less than a whole pass, or leave the shot no frames.
 
 If you've changed the sheet and its file doesn't hold it at the end, the sheet's JSON is printed and the exit code is 1.
 

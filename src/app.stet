@@ -5,7 +5,7 @@ import unicode
 import ./lane { Frames, Lane, Move, Name, Nudge, Refusal }
 import ./marks
 import ./names
-import ./sheet { Anchored, LayerRefusal, Scope, Send, Sheet, max_length }
+import ./sheet { Anchored, LayerRefusal, RippleRefusal, Scope, Send, Sheet, max_length }
 import ./spacing { NoRoom }
 import ./tally { Tally }
 import ./target
@@ -26,6 +26,7 @@ pub type Command =
   | shift(Nudge)
   | resize(Nudge)
   | fill
+  | ripple(Nudge)
   | nest
   | unnest
   | add_layer
@@ -145,6 +146,7 @@ pub fn App.run(edit self, command: Command) {
       Refusal(reason) => wording.refusal(reason)
       Mistake(mistake) => mistake.message
       LayerRefusal(reason) => wording.layer_refusal(reason)
+      RippleRefusal(reason) => wording.ripple_refusal(reason)
       Anchored(anchor) => wording.anchored(anchor)
       NoRoom(room) => wording.no_room(room)
     }
@@ -210,6 +212,7 @@ fn App.try_command(edit self, command: Command) {
     :shift(by) => @shift(by)
     :resize(by) => @resize(by)
     :fill => @apply(:fill(@frame))
+    :ripple(by) => @ripple(by)
     :nest => @nest()
     :unnest => @apply(:unnest(@frame))
     :add_layer => {
@@ -257,6 +260,13 @@ fn App.resize(edit self, by: Nudge) {
   end = @lane().span_at(@frame).end + by
   @apply(:resize(@frame, by))
   @frame = min(@frame, end - 1)
+}
+
+fn App.ripple(edit self, by: Nudge) {
+  frame = @frame
+  @change_sheet((edit shot, _) => shot.ripple(frame, by))
+  @go_to(frame)
+  @mark = none
 }
 
 fn App.nest(edit self) {

@@ -28,6 +28,8 @@ pub table command_for(key: Key, mods: Mods) -> Command? {
   :char('-')               | :plain => :resize(-1)
   :char('+') or :char('=') | :plain => :resize(1)
   :char('f')               | :plain => :fill
+  :char('i')               | :plain => :ripple(1)
+  :char('d')               | :plain => :ripple(-1)
   :char('c')               | :plain => :nest
   :char('C')               | :plain => :unnest
   :char('a')               | :plain => :add_layer
@@ -61,6 +63,7 @@ pub const help = [
   ("c C", "repeat the marked frames as a cycle (↻), or unnest one"),
   ("< >", "bring this layer forward, or send it back"),
   ("a r D", "add a layer, rename this one, or delete it"),
+  ("i d", "add a frame here on all layers, or take this one out"),
   ("L", "change the length of the shot"),
   ("u U", "undo, redo"),
   ("P q", "print the sheet and quit, or just quit"),

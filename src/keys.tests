@@ -61,6 +61,8 @@ test lanes_after {
   "+"         => "f------- a-b---.c z-------"
   "="         => "f------- a-b---.c z-------"
   "f"         => "f------- a-b----c z-------"
+  "i"         => "f-------- a-b---..c z--------"
+  "d"         => "f------ a-b-..c z------"
   "p"         => "f------- a-B--..c z-------"
   "vgc"       => "f------- a-b--a-c z-------"
   "vgcC"      => "f------- a-b--..c z-------"

@@ -7,8 +7,8 @@ import ./tally { Tally }
 
 // Returns the screen's lines after these keys are typed on a blank shot, with single spaces between
 // their words.
-fn screen_after(typed: Str) -> List<Text> {
-  var app = App.new(Sheet.new(48, "Layer 1")), session = ui.Session.new((80, 12))
+fn screen_after(typed: Str, rows: Int = 12) -> List<Text> {
+  var app = App.new(Sheet.new(48, "Layer 1")), session = ui.Session.new((80, rows))
   session.send_keys(typed)
   frame =
     session.render((edit provider) => with ui.View = edit provider { show(edit app, "shot.json") })
@@ -155,6 +155,14 @@ test "t and T each say what they ask for, and are in the list of keys" {
   expect screen_after("?").any(line => line.contains("t T send it to a frame"))
 }
 
+test "i and d are in the list of keys, which fits on 24 rows" {
+  screen = screen_after("?", rows: 24)
+  expect screen.any(
+    line => line.contains("i d add a frame here on all layers, or take this one out")
+  )
+  expect screen.any(line => line.contains("P q print the sheet"))
+}
+
 test "a send's refusal is shown only after Enter" {
   expect not shows("t9", ["There's no drawing here."])
   expect shows("t9\r", ["There's no drawing here."])
@@ -165,7 +173,7 @@ test "the list of keys takes no commands, and q only closes it" {
   expect shows("?nqjn", ["1 ×", "2 A1"])
 }
 
-const every_key = "hjkl[]gGnxKJ-+fpvcC<>arDLtTuU?\r\x1b123"
+const every_key = "hjkl[]gGnxKJ-+fpvcC<>arDLtTiduU?\r\x1b123"
 
 test "any keys on a screen of any size can be undone" (choices: List<u8>, columns: u8, rows: u8) {
   set_time_limit(120s)

@@ -1,20 +1,22 @@
 // What the program says to the person who uses it.
 import ./lane { Refusal, max_cycle_depth }
-import ./sheet { Anchored, LayerRefusal, Sheet }
+import ./sheet { Anchored, LayerRefusal, RippleRefusal, Sheet }
 import ./spacing { NoRoom }
 import ./tally { Tally }
 
 fn frames(count: Int) -> Text { count.with_noun("frame", "frames") }
 
-pub fn refusal(reason: Refusal) -> Text {
+// Give the layer if it may not be the cursor's.
+pub fn refusal(reason: Refusal, layer: Str? = none) -> Text {
+  on_layer = if layer is some(name) { " on {name}" } else { "" }
   match reason {
-    :pinned(hold) => "Refused: {hold.content.pose()} is pinned to frame {hold.start}."
+    :pinned(hold) => "Refused: {hold.content.pose()}{on_layer} is pinned to frame {hold.start}."
     :pinned_inside(hold) =>
       "Refused: {hold.content.pose()} is pinned, so it can only come first in a cycle."
     :squeezed(hold) => match hold.content {
-      :drawing(name) => "Refused: {name} at frame {hold.start} would have no frames."
-      :cycle(pass) =>
-        "Refused: the cycle at frame {hold.start} needs {frames(pass.length)} for a whole pass."
+      :drawing(name) => "Refused: {name} at frame {hold.start}{on_layer} would have no frames."
+      :cycle(pass) => "Refused: the cycle at frame {hold.start}{on_layer} "
+        + "needs {frames(pass.length)} for a whole pass."
     }
     :outside_shot => "Refused: that would run outside the shot."
     :too_deep => "Refused: cycles can nest only {max_cycle_depth} deep."
@@ -27,6 +29,14 @@ pub table layer_refusal(reason: LayerRefusal) -> Text {
   :only_layer       => "Refused: a sheet needs a layer."
   :already_in_front => "This layer is already in front."
   :already_at_back  => "This layer is already at the back."
+}
+
+pub fn ripple_refusal(reason: RippleRefusal) -> Text {
+  match reason {
+    :only_frame => "Refused: a shot needs a frame."
+    :longest_shot => "Refused: a shot can't be longer than 86,400 frames (an hour)."
+    :on_layer(layer, cause) => refusal(cause, layer)
+  }
 }
 
 pub fn anchored(anchor: Anchored) -> Text {
