@@ -2,6 +2,7 @@
 // The real side is driven by the commands that keys send.
 import json
 import ./app { App, Command, Question }
+import ./lane { Frames }
 import ./model { Slots, Spot, Step, crowd, every_move, expect_same, is_fair, model_step, nudge }
 import ./send_model { Send, model_send }
 import ./sheet { Sheet }
@@ -13,6 +14,7 @@ type Place = Int where 0 <= it <= 3
 type Action =
   | move(Place, Step)
   | set_length(Spot)
+  | ripple(Place, Spot, is_longer: Bool)
   | add_layer(Place)
   | remove_layer(Place)
   | restack(Place, Bool)
@@ -30,6 +32,11 @@ fn model_action(was: List<Slots>, action: Action, id: Int) -> List<Slots>? {
     :set_length(length) => for layer, slots in was {
       now[layer] = List.filled_by(length, at => slots[min(at, slots.size - 1)])
       if not is_fair(slots, now[layer], none) { return none }
+    }
+    :ripple(_, spot, is_longer) => for layer, slots in was {
+      at = min(spot, slots.size) - 1
+      if is_longer { now[layer].insert(at, slots[at]) } else { _ = now[layer].remove(at) }
+      if now[layer].is_empty() or not is_fair(slots, now[layer], none) { return none }
     }
     :add_layer(place) => now.insert(min(place, last), List.filled(was[0].size, none))
     :remove_layer(place) => {
@@ -53,7 +60,7 @@ fn model_action(was: List<Slots>, action: Action, id: Int) -> List<Slots>? {
   now
 }
 
-fn within(step: Step, length: Spot) -> Step {
+fn within(step: Step, length: Frames) -> Step {
   match step {
     :expose(spot, drawing) => :expose(min(spot, length), drawing)
     :clear(spot) => :clear(min(spot, length))
@@ -70,6 +77,8 @@ fn commands_for(action: Action) -> List<Command> {
   match action {
     :move(place, step) => to_layer(place) + move_commands(step)
     :set_length(length) => [:ask(:shot_length), :answer("{length}")]
+    :ripple(place, spot, is_longer) =>
+      to_layer(place) + to_frame(spot) + [:ripple(nudge(is_longer))]
     :add_layer(place) => to_layer(place) + [:add_layer]
     :remove_layer(place) => to_layer(place) + [:remove_layer]
     :restack(place, is_backward) => to_layer(place) + [:restack(nudge(is_backward))]
@@ -142,6 +151,8 @@ test "every move agrees with the model after each change to the shot" {
       Action.set_length(5),
       :set_length(6),
       :set_length(8),
+      :ripple(0, 8, true),
+      :ripple(0, 9, false),
       :add_layer(0),
       :remove_layer(0),
       :remove_layer(1),
@@ -153,6 +164,19 @@ test "every move agrees with the model after each change to the shot" {
     var tried = copy pair
     tried.act(:move(1, move))
     tried.act(:set_length(model.length))
+  }
+}
+
+test "any two ripples on a crowded shot agree with the model, wherever its pin is" {
+  var pair = crowded_shot()
+  pair.act(:move(1, :toggle_pin(each(1, 4, 5, 6, 8))))  // Frame 5 is blank, so that pins nothing.
+  (first, second) = (each(false, true), each(false, true))
+  for one in 1..=model.length {
+    for other in 1..=model.length {
+      var tried = copy pair
+      tried.act(:ripple(0, one, first))
+      tried.act(:ripple(1, other, second))
+    }
   }
 }
 
