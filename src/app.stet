@@ -134,6 +134,9 @@ pub fn App.run(edit self, command: Command) {
   // A pose that's sent starts on the cursor's new frame, and nothing is marked.
   claim if command is :answer(_) and @refusal is none { sends_as_asked(old self, self) }
 
+  // A frame is added or taken out at the cursor whenever every layer allows it.
+  claim if command is :ripple(by) { ripples_at_cursor(old self, self, by) }
+
   // The screen and the next command look up the layer and the frame that the cursor is on.
   claim if (old self).has_cursor_on_sheet() { @has_cursor_on_sheet() }
 

@@ -61,6 +61,19 @@ spec fn sends_as_asked(was: App, now: App) -> Bool {
   }
 }
 
+// The cursor keeps its place if the shot still has it. Only a refusal keeps the mark.
+spec fn ripples_at_cursor(was: App, now: App, by: Nudge) -> Bool {
+  now.layer == was.layer
+    and if was.sheet.can_ripple(was.frame, by) {
+      now.refusal is none
+        and sheet.is_rippled(was.sheet, now.sheet, was.frame, by)
+        and now.frame == min(was.frame, now.sheet.length)
+        and now.mark is none
+    } else {
+      now.refusal is not none and now.frame == was.frame and now.mark == was.mark
+    }
+}
+
 // Each pinned pose is still pinned to its frame, on the same layer.
 spec fn keeps_every_pin(was: App, now: Sheet, command: Command) -> Bool {
   every index, layer in was.sheet.layers {

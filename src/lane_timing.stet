@@ -129,10 +129,36 @@ pub fn Lane.set_length(edit self, length: Frames) {
   @length = length
 }
 
+// No pinned pose comes after this frame, and the hold on it would still have the frames it needs.
+pub spec fn Lane.can_ripple(self, frame: Int, by: Nudge) -> Bool {
+  every hold in @holds {
+    not (hold.is_pinned and hold.start > frame)
+      and if hold.covers(frame) { hold.frames + by >= hold.content.fewest_frames() }
+  }
+}
+
+// Only the hold on this frame changes its length, and only those after it move.
+pub spec fn is_rippled(was: Lane, now: Lane, frame: Int, by: Nudge) -> Bool {
+  now.length == was.length + by
+    and now.holds.size == was.holds.size
+    and every i, hold in was.holds {
+      now.holds[i].start == hold.start + (if hold.start > frame { by } else { 0 })
+        and now.holds[i].frames == hold.frames + (if hold.covers(frame) { by } else { 0 })
+        and now.holds[i].content == hold.content
+        and now.holds[i].is_pinned == hold.is_pinned
+    }
+}
+
 // Makes the hold or the blank on this frame a frame longer or shorter, and the lane with it.
 // Whatever follows moves with its end.
 pub fn Lane.rippled(self, frame: Frames, by: Nudge) -> Lane {
   require frame <= @length and @length + by >= 1
+
+  claim succeeds == @can_ripple(frame, by)
+  claim if succeeds { is_rippled(self, result, frame, by) }
+  claim if succeeds {
+    is_retiming(@holds, result.holds) and keeps_pins(self, result)
+  }
 
   length = @length + by
   holds = @holds.map(hold => {

@@ -7,6 +7,16 @@ pub type RippleRefusal = only_frame | longest_shot | on_layer(layer: Name, reaso
 pub fn Sheet.ripple(edit self, frame: Frames, by: lane.Nudge) {
   require frame <= @length
 
+  claim succeeds == (old self).can_ripple(frame, by)
+  claim if succeeds { is_rippled(old self, self, frame, by) }
+
+  // No drawing is lost, and no pinned pose moves.
+  claim @layers.size == old @layers.size
+  claim every i in 0..@layers.size {
+    keeps_pins((old @layers)[i].lane.value, @layers[i].lane.value)
+      and is_retiming((old @layers)[i].lane.holds, @layers[i].lane.holds)
+  }
+
   length = Frames.of(@length + by) else fail RippleRefusal.only_frame
   if length > max_length { fail RippleRefusal.longest_shot }
   @layers = @layers.map(layer => {
@@ -18,4 +28,17 @@ pub fn Sheet.ripple(edit self, frame: Frames, by: lane.Nudge) {
   })
 
   @length = length
+}
+
+pub spec fn Sheet.can_ripple(self, frame: Int, by: lane.Nudge) -> Bool {
+  1 <= @length + by <= max_length and every layer in @layers { layer.lane.can_ripple(frame, by) }
+}
+
+pub spec fn is_rippled(was: Sheet, now: Sheet, frame: Int, by: lane.Nudge) -> Bool {
+  now.length == was.length + by
+    and now.layers.size == was.layers.size
+    and every index, layer in was.layers {
+      now.layers[index].name == layer.name
+        and lane.is_rippled(layer.lane.value, now.layers[index].lane.value, frame, by)
+    }
 }
