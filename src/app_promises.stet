@@ -125,3 +125,16 @@ spec fn has_on_top(versions: [Version], top: Sheet, rest: [Version]) -> Bool {
     and versions[..rest.size] == rest
     and versions[rest.size].sheet.value == top
 }
+
+// When `i` has added a frame, `d` straight afterwards gives back exactly the sheet that was there.
+pub fn d_takes_back_i(was: App) -> Bool {
+  claim if was.has_cursor_on_sheet() { result }
+
+  var now = copy was
+  now.run(:ripple(1))
+  if now.refusal is not none { return true }
+  spec longer = now.sheet
+  now.run(:ripple(-1))
+  proof sheet.taking_out_undoes_adding(was.sheet, longer, now.sheet, was.frame)
+  now.refusal is none and now.sheet == was.sheet
+}

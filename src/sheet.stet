@@ -1,5 +1,5 @@
 // An exposure sheet: the layers of one shot, each with its lane.
-part sheet_ripple, sheet_send, sheet_send_promises, sheet_send_proofs
+part sheet_ripple, sheet_ripple_promises, sheet_send, sheet_send_promises, sheet_send_proofs
 
 import json { Json }
 import ./lane { Frames, Hold, Lane, Move, Name, is_outcome, is_retiming, keeps_pins, keeps_starts }

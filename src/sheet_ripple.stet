@@ -29,16 +29,3 @@ pub fn Sheet.ripple(edit self, frame: Frames, by: lane.Nudge) {
 
   @length = length
 }
-
-pub spec fn Sheet.can_ripple(self, frame: Int, by: lane.Nudge) -> Bool {
-  1 <= @length + by <= max_length and every layer in @layers { layer.lane.can_ripple(frame, by) }
-}
-
-pub spec fn is_rippled(was: Sheet, now: Sheet, frame: Int, by: lane.Nudge) -> Bool {
-  now.length == was.length + by
-    and now.layers.size == was.layers.size
-    and every index, layer in was.layers {
-      now.layers[index].name == layer.name
-        and lane.is_rippled(layer.lane.value, now.layers[index].lane.value, frame, by)
-    }
-}
