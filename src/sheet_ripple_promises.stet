@@ -42,6 +42,7 @@ pub proof fn adding_keeps_pictures(was: Sheet, now: Sheet, added: Frames) {
     shows_added_frame_twice(was, now, added, if frame > added { frame + 1 } else { frame })
   }
 
+  // The other half: no picture is new.
   prove every frame in 1..=now.length {
     any own in 1..=was.length { was.shown_at(own) == now.shown_at(frame) }
   } by {
@@ -54,10 +55,6 @@ proof fn shows_added_frame_twice(was: Sheet, now: Sheet, added: Int, frame: Int)
   claim now.shown_at(frame) == was.shown_at(if frame > added { frame - 1 } else { frame })
 
   source = if frame > added { frame - 1 } else { frame }
-  prove every index, layer in was.layers {
-    now.layers[index].lane.shown_at(frame) == layer.lane.shown_at(source)
-  }
-
   stacks_alike(was.layers, now.layers, source, frame)
 }
 
