@@ -49,7 +49,7 @@ Of the lanes:
 - Every drawing in a lane is seen in at least one frame, however deep in cycles it is. Shifting, stretching or shrinking holds keeps the same holds in the same order.
 - Putting up a drawing or a blank leaves the lane's other holds as they were, and only cuts short or replaces the one on that frame. Pinning or unpinning changes that one pin and nothing else.
 - After nesting or unnesting, each hold of the first pass starts when it did and lasts as long, up to the end of the pass. The later frames of the cycle repeat that pass, or become blank, and every other frame shows what it did.
-- A move that's made changes only its own lane. Filling a blank or changing the shot's length leaves each hold's first frame where it was.
+- A move that's made changes only its own lane. Filling a blank or changing the shot's length with `L` leaves each hold's first frame where it was.
 
 Of every command that a key sends:
 - Each pinned pose is still pinned to its frame, on its layer, and shows the same drawing there. So a layer with a pin can't be deleted. The exceptions are the one pin that you take off, and undo and redo.
@@ -68,6 +68,13 @@ Of sending a pose:
 - On the layers worked on, holds that started together still do, and one that started before another still does. After `T`, a shot without cycles needs exactly the same pictures.
 - Once the answer has been read and the holds found, a send is refused only if an anchor is at their start or inside them, or if no spacing at all would fit.
 
+Of `i` and `d`:
+- The shot is a frame longer or shorter. On every layer, so is the hold on the cursor's frame, and each later hold moves by that frame. No other hold changes, nor what's inside a cycle.
+- They're refused exactly when a pinned pose starts after the cursor's frame, a drawing would have no frames, a cycle less than a whole pass, or the shot no frames or more than 86,400. A refusal keeps the cursor and the mark.
+- Otherwise the mark is gone, and the cursor keeps its layer and its frame's number, or goes to the last frame if that number is gone.
+- Holds that started together, on any layers, still do. After `i`, a shot without cycles needs exactly the same pictures.
+- When `i` has added a frame, `d` straight afterwards is allowed, and gives back exactly the sheet that was there.
+
 Of the longest shot:
 - No sheet of more than 86,400 frames is edited, brought back by undo or redo, or printed.
 
@@ -79,9 +86,10 @@ Of the counts:
 The proofs start at a command, and stop at the numbers that are handed over to be drawn. They don't say that the program never panics.
 
 ## What's only tested
-- That each fair command is allowed and acts on the holds under the cursor or the mark, and just how their neighbors give way. These are compared with a frame-by-frame model, which also changes the shot's length and adds, deletes and restacks layers.
+- That each fair command is allowed and acts on the holds under the cursor or the mark, and just how their neighbors give way. These are compared with a frame-by-frame model, which also adds and takes out frames, changes the shot's length, and adds, deletes and restacks layers.
 - How a send's answer is read, which holds it takes, just which frames the in-betweens go to, and what a refusal says, including the earliest and the latest frame. The model checks these too, apart from the answer's forms and which pin is named.
-- That a send on ten minutes of twenty layers takes under a second.
+- Which layer and hold a refusal of `i` or `d` names.
+- That a send, `i` or `d` on ten minutes of twenty layers takes under a second.
 - That every length up to 86,400 frames is allowed, and that a longer one's refusal gives the limit.
 - Which number a new drawing gets.
 - Which command each key sends, where the cursor goes, and how the screen and the printout are worded and laid out.
@@ -98,7 +106,7 @@ Before the editor exits with 0 after a change, it reads the file again and check
 | In src/ | What it has |
 |-|-|
 | lane.stet and its parts, lane_*.stet | One lane: its holds, cycles, moves and rules |
-| sheet.stet and its parts, sheet_send*.stet | The stack of layers, and sending a pose on them, with its rules |
+| sheet.stet and its parts, sheet_send*.stet and sheet_ripple*.stet | The stack of layers, sending a pose on them, and adding or taking out a frame, with their rules |
 | spacing.stet, spacing_proofs.stet, target.stet | Where a sent pose's in-betweens go, why they fit whenever any spacing would, and reading the frame that's asked for |
 | tally.stet, tally_proofs.stet | The counts, and why the frames that they skip can show nothing new |
 | app.stet, app_promises.stet, names.stet | The cursor, the commands and undo, the rules that they keep, and the names of new drawings |
