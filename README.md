@@ -44,32 +44,36 @@ On a new sheet, `njjnjjnjvgc` puts up three drawings on twos and cycles them to 
 If you've changed the sheet and its file doesn't hold it at the end, the sheet's JSON is printed and the exit code is 1.
 
 ## What's proved
+In these rules a cycle counts as one hold. The drawings inside it keep their own timing, so a send, `i` or `d` can put them out of step with another layer, and change how many pictures the shot needs.
+
 Of the lanes:
 - Every lane's holds and blanks add up to exactly the length of the shot, and no frame has two holds.
 - Every drawing in a lane is seen in at least one frame, however deep in cycles it is. Shifting, stretching or shrinking holds keeps the same holds in the same order.
 - Putting up a drawing or a blank leaves the lane's other holds as they were, and only cuts short or replaces the one on that frame. Pinning or unpinning changes that one pin and nothing else.
 - After nesting or unnesting, each hold of the first pass starts when it did and lasts as long, up to the end of the pass. The later frames of the cycle repeat that pass, or become blank, and every other frame shows what it did.
-- A move that's made changes only its own lane. Filling a blank or changing the shot's length with `L` leaves each hold's first frame where it was.
+- Each of the moves above changes only one lane.
+- Filling a blank with `f`, or changing the shot's length with `L`, leaves each hold's first frame where it was.
 
 Of every command that a key sends:
-- Each pinned pose is still pinned to its frame, on its layer, and shows the same drawing there. So a layer with a pin can't be deleted. The exceptions are the one pin that you take off, and undo and redo.
+- Each pinned pose is still pinned, and comes up on the same frame and layer, with the same drawing. So a layer with a pin can't be deleted. The exceptions are the one pin that you take off, and undo and redo.
 - A command that's refused leaves the sheet, and what can be undone and redone, as they were.
 - Each change can be undone. Undo and redo bring back exactly the sheet that was there.
 - Moving the cursor, marking, and opening a question or pressing Esc change nothing on the sheet.
 - Shifting, stretching or shrinking keeps the same holds in the same order in the cursor's lane, and leaves the other layers alone.
 - Restacking keeps every layer, with its timing.
 - The cursor and the mark stay on the sheet.
-- A new drawing never has the name of one that's on the sheet, in any case.
-- A sheet counts as changed from its first change on, even if that's undone, and never before.
+- A new drawing never has the name of one that's on the sheet, even with different capitals.
+- Once you've changed the sheet, the editor remembers that you have, even if you undo it. Only looking never counts as a change.
 
 Of sending a pose:
 - Every layer keeps the same holds and blanks, in the same order. No pinned pose moves, nor any start of a hold or a blank outside the two nearest anchors, and `t` leaves the other layers alone.
-- The sent hold starts on the frame where the cursor ends up, and the mark is gone. Whatever starts within the marked holds moves by the same number of frames, and so does their end, unless it's an anchor.
+- The sent hold starts on the frame where the cursor ends up, and the mark is gone. That this is the frame you typed is only tested.
+- Marked holds move together. On the layers worked on, whatever starts within them moves by the same number of frames, and so does their end, unless it's an anchor.
 - On the layers worked on, holds that started together still do, and one that started before another still does. After `T`, a shot without cycles needs exactly the same pictures.
-- Once the answer has been read and the holds found, a send is refused only if an anchor is at their start or inside them, or if no spacing at all would fit.
+- Given a frame and some holds to send there, a send is refused only if an anchor is at their start or inside them, or if no spacing at all would fit.
 
 Of `i` and `d`:
-- The shot is a frame longer or shorter. On every layer, so is the hold on the cursor's frame, and each later hold moves by that frame. No other hold changes, nor what's inside a cycle.
+- The shot is a frame longer or shorter. On every layer, so is the hold on the cursor's frame, and each later hold comes a frame later or sooner. No other hold changes, nor what's inside a cycle.
 - They're refused exactly when a pinned pose starts after the cursor's frame, a drawing would have no frames, a cycle less than a whole pass, or the shot no frames or more than 86,400. A refusal keeps the cursor and the mark.
 - Otherwise the mark is gone, and the cursor keeps its layer and its frame's number, or goes to the last frame if that number is gone.
 - Holds that started together, on any layers, still do. After `i`, a shot without cycles needs exactly the same pictures.
@@ -80,27 +84,27 @@ Of the longest shot:
 
 Of the counts:
 - The drawings that are counted are exactly those that some frame shows, each once.
-- So are the combined pictures, which are numbered in the order that they first appear. Counting them always ends, though how long it takes isn't proved.
-- The totals and the pictures' numbers that go to the screen and the printout are those of the current sheet.
+- So are the combined pictures, which are numbered in the order that they first appear. A frame that's blank on every layer isn't one. Counting them always ends, though how long it takes isn't proved.
+- The screen's totals and pictures' numbers are never out of date, and a printout's are those of the sheet that it shows.
 
-The proofs start at a command, and stop at the numbers that are handed over to be drawn. They don't say that the program never panics.
+The proofs don't cover reading the keys, or drawing the screen and the printout. Nor do they say that the program never panics.
 
 ## What's only tested
 - That each fair command is allowed and acts on the holds under the cursor or the mark, and just how their neighbors give way. These are compared with a frame-by-frame model, which also adds and takes out frames, changes the shot's length, and adds, deletes and restacks layers.
 - How a send's answer is read, which holds it takes, just which frames the in-betweens go to, and what a refusal says, including the earliest and the latest frame. The model checks these too, apart from the answer's forms and which pin is named.
 - Which layer and hold a refusal of `i` or `d` names.
 - That a send, `i` or `d` on ten minutes of twenty layers takes under a second.
-- That every length up to 86,400 frames is allowed, and that a longer one's refusal gives the limit.
+- That the limit is 86,400 frames, that every length up to it is allowed, and that a longer one's refusal gives the limit.
 - Which number a new drawing gets.
-- Which command each key sends, where the cursor goes, and how the screen and the printout are worded and laid out.
+- Which command each key sends, where the cursor goes, that `P` prints the sheet as you left it, and how the screen and the printout are worded and laid out.
 - That each frame's drawing can be read from the screen and the printout, how wide each lane is and which are shown, and that no name can send a command to the terminal.
-- That the editor nests cycles at most 64 deep, and that a typed name matches a drawing in any case.
+- That the editor nests cycles at most 64 deep, and that a typed name matches a drawing whatever its capitals.
 - Saving and reading back, including how soon it happens while keys are waiting, Ctrl-Z and signals, a crash, a full or failing disk, two editors on one file, and a file that's replaced or deleted. The half second that a save takes on a frozen terminal was only measured by hand.
 
 ## What's checked as it runs
 A file is refused if its shot is over an hour, a lane doesn't fit the shot, two holds overlap, or a drawing would never be seen. That a cycle's pass starts with a drawing and has no pins is checked whenever one is read or made.
 
-Before the editor exits with 0 after a change, it reads the file again and checks that it holds the sheet. It's proved that this check is always made, and the check itself is tested.
+Before the editor exits with 0 after a change, it reads the file again and checks that it holds the sheet. It's proved that the save on quitting can't succeed without this check. The check itself, that this save comes after your last change, and the exit code are only tested.
 
 ## The code
 | In src/ | What it has |
