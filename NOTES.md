@@ -1,8 +1,7 @@
 # Notes
 
 ## Open questions
-- Should `i` and `d` carry later pinned poses along? Their ticket says that whatever follows moves, and doesn't mention pins. But rule 2 and SPEC.md say that a move which would shift a pinned pose is refused. So both keys are refused until every pose after the cursor's frame is unpinned.
-- Should `d` drop a drawing that's up for just the cursor's frame? The ticket only says that a blank of one frame is gone. By rule 3 it's refused, so on a layer that's on ones, blank that frame with `x` first.
+None.
 
 ## Rules that must always hold
 1. Every lane adds up to exactly the length of the shot, blanks included.
@@ -27,6 +26,7 @@
 - Two combined pictures are the same when they have the same drawings in the same order from front to back, whichever layers those are on. A frame that's blank on every layer isn't counted as a picture.
 - One order of the layers holds for the whole shot.
 - A shifted hold keeps its length, and a hold that touches it stretches or shrinks. Where it ends on a pinned pose or with the shot, it stretches or shrinks itself.
+- `-` needn't take back `+`, nor `K` `J`, since the first key can make two holds touch.
 - Shortening the hold before a pinned pose leaves a blank. Lengthening it into the pose is refused.
 - `t` sends a hold to start on another frame, and works on the cursor's layer. `T` works on all the layers. On those layers, a *cut* is a frame where a hold or a blank starts, and the *anchors* are frame 1, each pinned pose's first frame, and the frame after the shot's last. Only the cuts between the nearest anchors before and after the sent hold's start move. A cycle counts as one hold, and keeps its own timing.
 - A send has two sides, from the earlier anchor to the sent hold's start, and from there to the later anchor. If a side ran from a to b and now runs from A to B, its cut at c goes to A + (c − a) × (B − A) ÷ (b − a), to the nearest frame, and a half to the later one. Each cut must then be a frame after the one before, and each cycle needs a whole pass. For that the respaced cuts move later, from the first to the last, and then earlier, from the last to the first. No other cut gives way.
