@@ -38,6 +38,52 @@ test "a shot can last an hour, and a longer one is refused with nothing to undo"
   expect after("a-", longer + [:undo]).sheet == sheet_of(["a-"])
 }
 
+// A1 is on 1 to 2, and A2 on 3 to 48.
+fn two_drawings() -> App {
+  var app = App.new(Sheet.new(48, "Layer 1"))
+  for command in [Command.new_drawing, :step(2), :new_drawing] { app.run(command) }
+  App.new(app.sheet)
+}
+
+fn with_length(take app: App, answer: Str) -> App {
+  app.run(:ask(:shot_length))
+  app.run(:answer(answer))
+  app
+}
+
+test "a length can be more or fewer frames than now, and can have commas" {
+  (answer, length) = each(
+    ("+12", 60),
+    ("-12", 36),
+    ("-45", 3),
+    ("1,440", 1_440),
+    ("+1,000", 1_048),
+    ("86,400", 86_400),
+    ("+86,352", 86_400),
+  )
+
+  var app = with_length(two_drawings(), answer)
+  expect app.sheet.length == length and app.lane().holds[1].end() == length + 1
+  app.run(:undo)
+  expect app.sheet == two_drawings().sheet
+}
+
+fn why_length_stays(answer: Str) -> Text? {
+  app = with_length(two_drawings(), answer)
+  expect app.sheet == two_drawings().sheet and not app.has_been_edited()
+  app.refusal
+}
+
+test why_length_stays {
+  "+0"  => none
+  "-46" => "Refused: A2 at frame 3 would have no frames."
+}
+
+test "a length that's out of range, or isn't a number, is refused with the limit" {
+  answer = each("-48", "-49", "+86,353", "+99999999999999999999", "1,44", "+ 4", "+")
+  expect why_length_stays(answer)?.contains("from 1 to 86,400") == true
+}
+
 test "a new layer goes in front of the cursor's, and the cursor follows a restacked one" {
   app = after("a-", [:add_layer, :restack(1)])
   expect strips_of(app.sheet) == ["a-", ".."] and app.layer == 1
