@@ -84,6 +84,17 @@ test "a length that's out of range, or isn't a number, is refused with the limit
   expect why_length_stays(answer)?.contains("from 1 to 86,400") == true
 }
 
+test "however a length is written, it's allowed or refused as the plain number is" (number: u32) {
+  was = with_length(two_drawings(), each("48", "1440"))
+  length = each(Int(number) % 60, Int(number) % 90_000, Int(number))
+  sign = if length < was.sheet.length { "-" } else { "+" }
+  frames = (length - was.sheet.length).abs()
+  answer = each(length.with_commas(), "{sign}{frames}", "{sign}{frames.with_commas()}")
+
+  (now, plain) = (with_length(was, answer), with_length(was, "{length}"))
+  expect now.refusal == plain.refusal and now.sheet == plain.sheet
+}
+
 test "a new layer goes in front of the cursor's, and the cursor follows a restacked one" {
   app = after("a-", [:add_layer, :restack(1)])
   expect strips_of(app.sheet) == ["a-", ".."] and app.layer == 1
