@@ -18,6 +18,8 @@ A name starts a hold and `│` continues it, `×` starts a blank, `◆` is a pin
     tmp/main shot.json            # edits that sheet or starts it, and saves as you go
     tmp/main --print shot.json    # prints every frame, each lane's timing and the counts
 
+`L` reads a number as `t` does: `60` is the shot's new length, `+12` is twelve frames longer, and `-12` twelve shorter. Commas may part the thousands, as in `1,440`. The length that results is allowed or refused just as if you'd typed it.
+
 The longest shot is an hour, which is 86,400 frames. `L` and `i` refuse more. A longer file is refused, by the editor and by `--print`, with exit code 1, and is left untouched.
 
 | Keys | What they do |
@@ -94,7 +96,7 @@ The proofs don't cover reading the keys, or drawing the screen and the printout.
 - How a send's answer is read, which holds it takes, just which frames the in-betweens go to, and what a refusal says, including the earliest and the latest frame. The model checks these too, apart from the answer's forms and which pin is named.
 - Which layer and hold a refusal of `i` or `d` names.
 - That a send, `i` or `d` on ten minutes of twenty layers takes under a second.
-- That the limit is 86,400 frames, that every length up to it is allowed, and that a longer one's refusal gives the limit.
+- How `L`'s answer is read, that the limit is 86,400 frames, that every length up to it is allowed, and that a longer one's refusal gives the limit.
 - Which number a new drawing gets.
 - Which command each key sends, where the cursor goes, that `P` prints the sheet as you left it, and how the screen and the printout are worded and laid out.
 - That each frame's drawing can be read from the screen and the printout, how wide each lane is and which are shown, and that no name can send a command to the terminal.

@@ -289,8 +289,8 @@ fn App.answer(edit self, typed: Str) {
     (:drawing, some(name)) => @apply(:expose(@frame, names.as_spelled(name, @tally.drawings)))
     (:layer_name, some(name)) => @change_sheet((edit shot, layer) => shot.rename_layer(layer, name))
     (:shot_length, _) => {
-      number = typed.to_int() else fail Mistake.bad_length
-      length = Frames.of(number) else fail Mistake.bad_length
+      wanted = target.parse(typed) else fail Mistake.bad_length
+      length = Frames.of(wanted.frame_from(@sheet.length)) else fail Mistake.bad_length
       if length > max_length { fail Mistake.bad_length }
       @change_sheet((edit shot, _) => shot.set_length(length))
       @go_to(@frame)

@@ -139,7 +139,7 @@ test "a length is taken up to 86,400 frames, whether it's typed or in a file" (n
 
   var app = App.new(Sheet.new(48, "x"))
   app.run(:ask(:shot_length))
-  app.run(:answer("{length}"))
+  app.run(:answer("{if length < 0 { length - 48 } else { length }}"))  // `-` counts back from 48.
   expect app.sheet.length == if is_allowed { length } else { 48 }
   if length > 86_400 { expect app.refusal?.contains("86,400") == true }
 

@@ -1,4 +1,4 @@
-// Reads the frame that a pose is to be sent to.
+// Reads the frame that a pose is to be sent to, or that the shot is to end on.
 
 pub type Target = frame(Size) | later(Size) | earlier(Size)
 
@@ -19,7 +19,7 @@ fn parse_number(written: Str) -> Size? {
   }
 }
 
-// The frame that this means for a hold that now starts on `start`. It may be outside the shot.
+// The frame that this means, where `+` and `-` count from `start`. It may be outside the shot.
 pub fn Target.frame_from(self, start: Size) -> Int {
   match self {
     :frame(number) => number

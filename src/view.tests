@@ -146,7 +146,7 @@ test "a question starts empty, and Esc or an empty answer withdraws it" {
 
 test "the shot's length is typed, and the cursor stays inside it" {
   expect shows("nGL2\rn", ["1 A1", "2 A2"]) and shows("nGL2\r", ["2 frames"])
-  length = each("0", "-1", "two", "1.5", "9223372036854775807", "99999999999999999999")
+  length = each("0", "-49", "two", "1.5", "9223372036854775807", "99999999999999999999")
   expect shows("L{length}\r", ["The length has to be"])
 }
 
