@@ -101,7 +101,7 @@ The proofs don't cover reading the keys, or drawing the screen and the printout.
 - Which command each key sends, where the cursor goes, that `P` prints the sheet as you left it, and how the screen and the printout are worded and laid out.
 - That each frame's drawing can be read from the screen and the printout, how wide each lane is and which are shown, and that no name can send a command to the terminal.
 - That the editor nests cycles at most 64 deep, and that a typed name matches a drawing whatever its capitals.
-- Saving and reading back, including how soon it happens while keys are waiting, Ctrl-Z and signals, a crash, a full or failing disk, two editors on one file, and a file that's replaced or deleted. The half second that a save takes on a frozen terminal was only measured by hand.
+- Saving and reading back, including how soon it happens while keys are waiting, Ctrl-Z and signals, a crash, a full or failing disk, two editors on one file, the file's mode, and a file that's replaced or deleted. The half second that a save takes on a frozen terminal was only measured by hand.
 
 ## What's checked as it runs
 A file is refused if its shot is over an hour, a lane doesn't fit the shot, two holds overlap, or a drawing would never be seen. That a cycle's pass starts with a drawing and has no pins is checked whenever one is read or made.

@@ -35,7 +35,7 @@ pub fn SheetFile.save(edit self, current: Sheet) {
   text = to_json(current)
   attempt = Frozen.of(Snapshot { bytes: copy text.bytes })
   @unconfirmed = attempt
-  @seen.replace_if_unchanged(@path, text)
+  @seen.replace_if_unchanged(@path, text, mode: 0o666)  // Without a mode, a new file is private.
   (@seen, @unconfirmed) = (attempt, none)
 }
 
