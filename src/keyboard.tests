@@ -1,0 +1,92 @@
+// Types into the real main, with keys that arrive together or apart.
+import sockets { FakeSignals }
+import system { FakeDisk, FakeEnv, FakeLog, FakeStdin, FakeStdout }
+import unix { FakeTerminal }
+import ./main as program
+import ./sheet { Sheet }
+import ./sheet_file { SheetFile }
+
+with Env = FakeEnv { vars: Map(), arguments: ["shot.json"] },
+  Fs, Disk = FakeDisk.new(),
+  Log = FakeLog.new(),
+  Signals = FakeSignals.new(),
+  Stdin = FakeStdin { input: [], stays_open: true },
+  Stdout, Console = FakeStdout.new(),
+  Terminal = FakeTerminal.new()
+
+// Starts with A1 to A4 on twos, and the cursor on A4. Each burst arrives all at once.
+fn sheet_after(bursts: [Text], pause: Duration = 1s) -> Sheet {
+  run_as_written()
+  Fs.files.clear()
+  Stdin.input.clear()
+  Stdin.scheduled.clear()
+  Stdin.after(500ms, "njjnjjnjjn")
+  for index, burst in bursts { Stdin.after(1s + pause * index, burst) }
+  Stdin.after(5s + pause * bursts.size, "\x03")
+  _ = program.main()
+  SheetFile.open("shot.json").contents() else panic("nothing was saved")
+}
+
+// The pauses are written as `…`.
+fn holds_after(typed: Str, pause: Duration = 1s) -> Text {
+  shot = sheet_after(typed.split_text("…").map(burst => Text(burst)), pause)
+  shot.layers[0].lane.holds
+    .map(hold => {
+      "{if hold.is_pinned { "◆" } else { "" }}{hold.content.pose()} {hold.start}-{hold.end() - 1}"
+    })
+    .join(", ")
+}
+
+fn after_a_mark(typed: Str) -> Text { holds_after("v…{typed}") }
+
+test after_a_mark {
+  "\x1b[kx"       => "A1 1-2, A2 3-3, A3 5-6, A4 7-48"
+  "\x1b[p"        => "A1 1-2, A2 3-4, ◆A3 5-6, A4 7-48"
+  "\x1b[[p"       => "A1 1-2, ◆A2 3-4, A3 5-6, A4 7-48"
+  "\x1b[\rD2\r"   => "A1 1-2, A2 3-4, D2 5-6, A4 7-48"
+  "\x1b[…p"       => "A1 1-2, A2 3-4, ◆A3 5-6, A4 7-48"
+  "\x1b]lx"       => "A1 1-2, A2 3-4, A3 5-6, A4 7-47"
+  "\rab\x1b[p"    => "A1 1-2, A2 3-4, ◆A3 5-6, A4 7-48"
+  "\rab…\x1bO…\r" => "A1 1-2, A2 3-4, A3 5-6, A4 7-48"  // Alt-Shift-O
+  "\x1b[97;5u"    => "A1 1-2, A2 3-4, A3 5-6, A4 7-48"  // Ctrl-A
+}
+
+test "a terminal's own key is one key, even if its bytes come a little apart" {
+  up = each("\x1b[A", "\x1bOA", "\x1b…[…A", "\x1b\x1b[A")
+  expect holds_after("{up}x", pause: 30ms) == "A1 1-2, A2 3-4, A3 5-5, A4 7-48"
+  shift_down = each("\x1b[1;2B", "\x1b[1;…2B", "\x1b[b")
+  expect holds_after(shift_down, pause: 500ms) == "A1 1-2, A2 3-4, A3 5-7, A4 8-48"
+}
+
+test "a terminal's key or reply that has no command does nothing, in a question too" {
+  run = each(
+    "OP",
+    "[15~",
+    "[99~",
+    "[[D",
+    "[E",
+    "[G",
+    "O2P",
+    "Oq",
+    "[I",
+    "[Mxxx",
+    "[<0;1;1M",
+    "[?1;2c",
+    "]11;rgb:00/…00/00\x07",
+    "]lxterm\x1b\\",
+    "P>|xt…erm\x1b\\",
+    "_Gi=1;OK\x1b\\",
+  )
+
+  expect holds_after("\x1b{run}p", pause: 500ms) == "A1 1-2, A2 3-4, A3 5-6, ◆A4 7-48"
+  expect holds_after("\rD\x1b{run}2\r", pause: 500ms) == "A1 1-2, A2 3-4, A3 5-6, D2 7-48"
+}
+
+test "a paste is text and never commands, however it's split" {
+  expect holds_after("\r\x1b[200~D2\x1b[201~\r") == "A1 1-2, A2 3-4, A3 5-6, D2 7-48"
+
+  paste = "\x1b[200~x\x1b[kx\x1b[201~"
+  at = each(0..paste.size)
+  typed = "{paste[..at]}…{paste[at..]}G\x1b[[p"
+  expect holds_after(typed, pause: 2s) == "A1 1-2, A2 3-4, ◆A3 5-6, A4 7-48"
+}
