@@ -90,3 +90,56 @@ test "a paste is text and never commands, however it's split" {
   typed = "{paste[..at]}…{paste[at..]}G\x1b[[p"
   expect holds_after(typed, pause: 2s) == "A1 1-2, A2 3-4, ◆A3 5-6, A4 7-48"
 }
+
+// What follows Esc in a terminal's own keys and replies. It ends in any one of the second column.
+const terminal_runs = [
+  ("[", "ABCDEFGHIMOPQRSZabcd0123456789"),
+  ("[[", "ABCDE"),
+  ("[<", "0123456789"),
+  ("[=", "0123456789"),
+  ("[>", "0123456789"),
+  ("[?", "0123456789"),
+  ("[;", "0123456789"),
+  ("O", "ABCDEFHIMPQRSXabcdjklmnopqrstuvwxy0123456789"),
+]
+
+fn ends_in_terminal_run(typed: Str) -> Bool {
+  typed.ends_with("\x1b\\") or terminal_runs.any(((start, ends)) => {
+    ends.bytes.any(end => typed.ends_with("\x1b{start}{Char(end)}"))
+  })
+}
+
+// These are drawn far more often than the other characters. A comma parts two keys.
+const likely_keys = [
+  "\x1b", "\x1b,[", "\x1b,[", "\x1b,[,[", "\x1b,]", "\x1b,],l", "\x1b,O", "\x1b,_", "\r", "\r", "r",
+  "L", "t", "?", "x", "p", "n", "k", "+", "<", "J", "1", "é", "\t", "\n", "\x7f", "\x15", "\x19",
+  "\x1f", "\x1b[A", "\x1b[D", "\x1b[200~x\x1b[201~",
+]
+
+type Choices = List<u8> where it.size <= 40
+
+test "apart from a terminal's own keys, how fast the keys arrive never changes the sheet" (
+  choices: Choices,
+) {
+  var keys = List<Text>()
+  for choice in choices {
+    if choice < 160 {
+      for key in likely_keys[choice % likely_keys.size].split(',') { keys.push(key) }
+    } else {
+      keys.push("{Char(choice - 128)}")
+    }
+
+    if ends_in_terminal_run(keys.join("")) and keys[keys.size - 1].size == 1 { _ = keys.pop() }
+  }
+
+  keys.extend(["z", "\r", "p"])  // These show what was open, and where the cursor was.
+  slowly = sheet_after(keys, pause: 2s)
+  expect sheet_after([keys.join("")]) == slowly
+  expect sheet_after(keys, pause: 30ms) == slowly
+}
+
+test "a question starts afresh, however soon it follows another" {
+  (close, recall) = (each("\x1b", "\r"), each("\x19", "\x1f", "\x1b[A"))
+  typed = "\r…ab…\x15…{close}…\r…{recall}…D…\r"
+  expect holds_after(typed.replace("…", "")) == holds_after(typed)
+}
