@@ -19,6 +19,7 @@ None.
 13. After `i` or `d`, holds that started together, on any layers, still do.
 14. After `i`, a shot without cycles needs exactly the same pictures.
 15. When `i` has added a frame, `d` straight afterwards gives back exactly the sheet that I had.
+16. Apart from a terminal's own keys and replies, how fast my keys arrive never changes the sheet that I get.
 
 ## Other rules
 - Shifting, stretching or shrinking reaches only the holds that touch the moved one. A neighbor with no frame to spare refuses the move, and isn't pushed along. To move a run of drawings together, mark it first.
@@ -41,6 +42,11 @@ None.
 - Unnesting leaves one pass, and the frames of the repeats become blank. That's how to change a cycle's own timing.
 - Cycles nest at most 64 deep, since a much deeper sheet couldn't be read back from its file. A file that was nested deeper by hand still opens, up to 84 deep, and can be edited and saved.
 - Alt and a letter is read as Esc and then that letter, so it closes a question and runs the letter's command.
+- A terminal's own keys and replies are those of xterm, rxvt and Linux's console. After Esc, these runs count, and any other is typed keys:
+  - `[` and one of `A` to `I`, `O` to `S`, `Z` or `a` to `d`; `[[` and one of `A` to `E`; `[M` and three characters.
+  - `[` and a digit, also with one of `;<=>?` between them, up to the run's last character.
+  - `O`, any digits and semicolons, and one of `A` to `F`, `H`, `I`, `M`, `P` to `S`, `X`, `a` to `d` or `j` to `y`.
+  - `]`, `P` or `_`, and a reply's text that ends in Esc `\`, or after `]` in a bell.
 - A new sheet has 48 frames, and a second is 24. When `L` changes the length, a hold that lasted to the old end lasts to the new one.
 - `n` counts on from the hold at or before the cursor, or else the lane's first, and in a cycle from its first drawing. It adds one to the number at the end of that name, keeps at least as many digits, and goes on past every name that's on the sheet, in any case, on any layer. A name with no number counts as 0, and a number may have any length. A blank lane starts its own series, with the first letter whose 1 is free, or else shares A.
 - A drawing is known by its name, on every layer. A typed name that differs from one on the sheet only in case means that drawing. Names in a file are compared exactly.

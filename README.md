@@ -43,6 +43,8 @@ On a new sheet, `njjnjjnjvgc` puts up three drawings on twos and cycles them to 
 
 `i` and `d` make the hold or the blank on the cursor's frame a frame longer or shorter on every layer, and whatever follows moves with it. A cycle gains or loses the frame at its end. Both are refused if a pinned pose starts after that frame, on any layer, so unpin it first. `d` is also refused if it would take a drawing's only frame, leave a cycle less than a whole pass, or leave the shot no frames.
 
+Keys that arrive together, as over a lagging connection or behind a slow change, do what they do when typed slowly. There's one limit: a run that spells one of a terminal's own keys or replies, such as Esc `[D` for Left or Esc `[d` for rxvt's Shift-Left, or that has a digit after its `[`, is a single key, known or not. NOTES.md lists those runs.
+
 If you've changed the sheet and its file doesn't hold it at the end, the sheet's JSON is printed and the exit code is 1.
 
 ## What's proved
@@ -99,6 +101,7 @@ The proofs don't cover reading the keys, or drawing the screen and the printout.
 - How `L`'s answer is read, that the limit is 86,400 frames, that every length up to it is allowed, and that a longer one's refusal gives the limit.
 - Which number a new drawing gets.
 - Which command each key sends, where the cursor goes, that `P` prints the sheet as you left it, and how the screen and the printout are worded and laid out.
+- That how fast the keys arrive doesn't change the sheet, and that a terminal's own keys, its replies and pastes stay whole.
 - That each frame's drawing can be read from the screen and the printout, how wide each lane is and which are shown, and that no name can send a command to the terminal.
 - That the editor nests cycles at most 64 deep, and that a typed name matches a drawing whatever its capitals.
 - Saving and reading back, including how soon it happens while keys are waiting, Ctrl-Z and signals, a crash, a full or failing disk, two editors on one file, the file's mode, and a file that's replaced or deleted. The half second that a save takes on a frozen terminal was only measured by hand.
@@ -117,6 +120,7 @@ Before the editor exits with 0 after a change, it reads the file again and check
 | tally.stet, tally_proofs.stet | The counts, and why the frames that they skip can show nothing new |
 | app.stet, app_promises.stet, names.stet | The cursor, the commands and undo, the rules that they keep, and the names of new drawings |
 | view.stet, grid.stet, keys.stet | The screen and its keys |
+| keyboard.stet | Telling the Esc key from the start of a terminal's own keys |
 | printout.stet, marks.stet, wording.stet | The printed sheet, and the marks and words that it shares with the screen |
 | main.stet, sheet_file.stet, sample.stet | The command line, saving, and the sample shot |
 | model.tests, shot_model.tests, send_model.tests | The frame-by-frame model, of a lane, of a whole shot and of a send |

@@ -8,6 +8,7 @@ import screen_io { ScreenIo }
 import terminal
 import extra/term_ui as ui
 import ./app { App, frames_per_second }
+import ./keyboard { Keyboard, Unread }
 import ./printout
 import ./sample
 import ./sheet { Sheet, max_length }
@@ -103,13 +104,16 @@ fn autosave(edit editor: Editor) {
 // Takes over the terminal, runs the view until it ends, and then puts the terminal back.
 fn run_on_screen(edit editor: Editor) -> ui.Ending {
   title: Text = if editor.file is some(file) { file.name() } else { "a sample, which isn't saved" }
-  (ending, received) = terminal.full_screen(time_to_stop, screen => with ScreenIo = screen.io() {
-    options = ui.Options { uses_mouse: false, uses_alt: false }
-    ui.run(edit editor, options, (edit draft, edit provider) => with ui.View = edit provider {
-      view.show(edit draft.app, title)
-      autosave(edit draft)
-    })
-  })
+  (ending, received) = terminal.full_screen(
+    time_to_stop,
+    screen => with ScreenIo = screen.io(), Unread = keyboard.Input.new(), ScreenIo = Keyboard {} {
+      options = ui.Options { uses_mouse: false, uses_alt: false }
+      ui.run(edit editor, options, (edit draft, edit provider) => with ui.View = edit provider {
+        view.show(edit draft.app, title)
+        autosave(edit draft)
+      })
+    },
+  )
 
   // If a signal stopped the program, it exits by that signal once main has returned.
   if received is some(signal) { Signals.exit_with_signal(signal) }
