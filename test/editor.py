@@ -45,9 +45,13 @@ class Editor(contextlib.AbstractContextManager):
     def type(self, keys):
         os.write(self.keyboard, keys.encode())
 
+    def close_terminal(self):
+        os.close(self.keyboard)
+        self.keyboard = None
+
     def read(self):
         """Returns whether there was any output."""
-        if not select.select([self.keyboard], [], [], 0.01)[0]:
+        if not select.select([self.keyboard] if self.keyboard else [], [], [], 0.01)[0]:
             return False
         self.output += os.read(self.keyboard, 65536)
         return True

@@ -1,0 +1,70 @@
+#!/usr/bin/env python3
+"""Leaves the built program, $PROGRAM, in each way, after something else has spoiled its file."""
+import contextlib
+import os
+import shutil
+import subprocess
+import tempfile
+from pathlib import Path
+from signal import SIGHUP, SIGTERM
+
+from editor import PROGRAM, Editor, holds
+
+MINE = [("A1", 1, 2), ("A2", 3, 48)]
+
+# Each way to leave, and its exit code.
+DEPARTURES = [
+    (lambda editor: editor.type("q"), 1),
+    (lambda editor: editor.type("\x03"), 1),
+    (lambda editor: editor.process.send_signal(SIGTERM), -SIGTERM),
+    (lambda editor: editor.process.send_signal(SIGHUP), -SIGHUP),
+    (Editor.close_terminal, -SIGHUP),
+]
+
+# The sheets are outside the working folder, where the program's limits have to allow a spare too.
+os.mkdir("elsewhere")
+os.chdir("elsewhere")
+
+
+@contextlib.contextmanager
+def unsaved_session(spoil=lambda path: path.write_text("{}")):
+    folder = Path(tempfile.mkdtemp(dir=".."))
+    with Editor(folder / "shot.json") as editor:
+        editor.type("n")
+        editor.wait_until((folder / "shot.json").exists)
+        spoil(folder / "shot.json")
+        editor.type("jjn")
+        editor.wait_until(lambda: b"saved:" in editor.output)
+        assert not list(folder.glob("*.unsaved*"))
+        yield editor, folder
+
+
+for depart, code in DEPARTURES:
+    with unsaved_session() as (editor, folder):
+        depart(editor)
+        assert editor.exit_code() == code
+    spare = folder / "shot.json.unsaved"
+    assert holds(spare) == MINE and spare.stat().st_mode & 0o777 == 0o600
+    assert b"Drawings: A1, A2" in subprocess.check_output([PROGRAM, "--print", spare])
+    assert sorted(os.listdir(folder)) == ["shot.json", "shot.json.unsaved"]
+    assert (folder / "shot.json").read_text() == "{}" and b'"layers"' not in editor.output
+    assert bytes(spare) in editor.output or depart is Editor.close_terminal
+
+with unsaved_session(spoil=Path.unlink) as (editor, folder):
+    editor.type("q")
+    assert editor.exit_code() == 1
+assert os.listdir(folder) == ["shot.json.unsaved"] and holds(folder / "shot.json.unsaved") == MINE
+
+with unsaved_session() as (editor, folder):
+    (folder / "shot.json.unsaved").write_text("earlier")
+    (folder / "shot.json.unsaved-2").symlink_to("../nothing")
+    editor.type("q")
+    assert editor.exit_code() == 1
+assert holds(folder / "shot.json.unsaved-3") == MINE and b"shot.json.unsaved-3" in editor.output
+assert (folder / "shot.json.unsaved").read_text() == "earlier"
+assert os.readlink(folder / "shot.json.unsaved-2") == "../nothing" and not (folder / "../nothing").exists()
+
+with unsaved_session(spoil=lambda path: shutil.rmtree(path.parent)) as (editor, folder):
+    editor.type("q")
+    assert editor.exit_code() == 1
+assert b'"drawing": "A2"' in editor.output and not folder.exists()
