@@ -271,3 +271,88 @@ test "after a change, the exit code is 0 if the file holds the sheet, and otherw
     if is_lost or not has_changed { expect read_file("shot.json") == found }
   })
 }
+
+type Exit = quit | print | interrupt | terminate | hang_up | end_of_input
+
+fn leave(editor: HostProcess, exit: Exit) {
+  match exit {
+    :quit => editor.type_text("q")
+    :print => editor.type_text("P")
+    :interrupt => editor.type_text("\x03")
+    :terminate => editor.signal(:term)
+    :hang_up => editor.signal(:hup)
+    :end_of_input => editor.close_input()
+  }
+}
+
+table exit_code(exit: Exit, is_unsaved: Bool) -> Int {
+  :terminate                  | _     => 143
+  :hang_up                    | _     => 129
+  _                           | true  => 1
+  :interrupt or :end_of_input | false => 130
+  :quit or :print             | false => 0
+}
+
+const spare_names = ["shot.json.unsaved", "shot.json.unsaved-2", "shot.json.unsaved-3"]
+
+test "however the editor ends, a changed sheet is in its file, or else in the first free spare" (
+  incidents: Incidents,
+  is_new: Bool,
+  exit: Exit,
+  is_taken: [Bool; 2],
+) with scenarios {
+  scenarios.run(program.main, autostart: false, () => {
+    opened = if is_new { Sheet.new(48, "Layer 1") } else { sheet_of(["a-b-"]) }
+    if not is_new { scenarios.write_file("shot.json", to_json(opened)) }
+    for index in 0..is_taken.size {
+      if is_taken[index] { scenarios.write_file(spare_names[index], "earlier") }
+    }
+
+    editor = start_command("shot.json", has_terminal: true)
+    expect shows(editor, "Frame")
+
+    var spares = spare_names.map(name => read_file(name))
+    var typed = "", has_changed = false, is_disturbed = false
+    for incident in incidents {
+      editor.type_text(key_for(incident))
+      typed.add(key_for(incident))
+      if after_typing(opened, typed) != opened { has_changed = true }
+      disturb_file(incident)
+      if incident is :spoil | :swap_sheet | :reformat | :delete { is_disturbed = true }
+      _ = tasks.sleep(if incident is :pause { 1s } else { 30ms })
+    }
+
+    expect spare_names.map(name => read_file(name)) == spares
+    found = read_file("shot.json")
+    leave(editor, exit)
+    code = editor.wait_for_exit(5s)
+    mine = after_typing(opened, typed)
+    is_unsaved = has_changed and sheet_in_file() != mine
+    expect code == exit_code(exit, is_unsaved)
+    if is_unsaved or not has_changed { expect read_file("shot.json") == found }
+
+    free = is_taken.find(false) else is_taken.size
+    if is_unsaved { spares[free] = to_json(mine) }
+    expect spare_names.map(name => read_file(name)) == spares
+    expect editor.terminal_output().contains(spare_names[free]) == is_unsaved
+    expect not editor.terminal_output().contains(`"layers"`)
+    if is_unsaved { expect is_disturbed }
+  })
+}
+
+test "editors that end together each get a spare of their own" with scenarios {
+  scenarios.run(program.main, autostart: false, () => {
+    editors = spare_names.map(_ => start_command("shot.json", has_terminal: true))
+    for editor in editors { expect shows(editor, "Frame") }
+    scenarios.write_file("shot.json", "\{}")
+
+    typed = ["n", "jn", "jjn"]
+    for index, editor in editors { editor.type_text("{typed[index]}q") }
+    for editor in editors { expect editor.wait_for_exit(5s) == 1 }
+
+    spares = spare_names.filter_map(name => read_file(name))
+    for keys in typed {
+      expect spares.has(to_json(after_typing(Sheet.new(48, "Layer 1"), keys)))
+    }
+  })
+}
