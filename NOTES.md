@@ -20,6 +20,8 @@ None.
 14. After `i`, a shot without cycles needs exactly the same pictures.
 15. When `i` has added a frame, `d` straight afterwards gives back exactly the sheet that I had.
 16. Apart from a terminal's own keys and replies, how fast my keys arrive never changes the sheet that I get.
+17. If I changed a sheet that has a file, then after quitting, Ctrl-C, SIGTERM, SIGHUP or closing the terminal, my last sheet is in its file or in a spare, so long as a spare can be written.
+18. A spare never replaces anything.
 
 ## Other rules
 - Shifting, stretching or shrinking reaches only the holds that touch the moved one. A neighbor with no frame to spare refuses the move, and isn't pushed along. To move a run of drawings together, mark it first.
@@ -52,7 +54,7 @@ None.
 - A drawing is known by its name, on every layer. A typed name that differs from one on the sheet only in case means that drawing. Names in a file are compared exactly.
 - Undo goes back to the start of the session, without a limit, and takes back pins like any other change.
 - A change is saved within a quarter of a second, however many keys are waiting. While the terminal takes no output, it may take half a second. Only the key being carried out, and the write itself, may add to either. It's also saved before Ctrl-Z suspends the editor. A new file is made at the first change, with mode 666 less the umask, and a file that's already there keeps its mode. If a save fails, or finds that something else has changed the file, the screen says so and the save is tried again, but never over someone else's change. A save that fails leaves the old sheet or the new one, and the next puts that right, even after an undo.
-- After any change, even one that was undone, the file is read again at the end. If the sheet can't be saved, or the file no longer holds it, the sheet's JSON is printed with the reason, the exit code is 1, and what something else did to the file is left alone. The same sheet in another layout of JSON counts as held. After only looking, the file isn't checked.
+- After any change, even one that was undone, the file is read again at the end. If the sheet can't be saved, or the file no longer holds it, it goes in a spare, and what something else did to the file is left alone. The same sheet in another layout of JSON counts as held. After only looking, the file isn't checked.
 - A control character in a name is never sent to the terminal. The screen and the printout show a stand-in, and the JSON of an unsaved sheet has its escape.
 - A lane is at least 12 columns wide on the screen. Each widens on its own to show its longest drawing name whole, up to names of 24 columns, also in a cycle and in the top row's brackets, but not so far as to push the pictures' numbers off the terminal. Its width doesn't change as the cursor moves, and the cursor's lane is always on the screen.
 - The marks of inner cycles give way to a drawing's name. A name that's still too long, for those 24 columns or for the terminal, loses its beginning. A layer's name widens nothing, and loses its end. The printout has them all in full.

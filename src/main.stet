@@ -133,8 +133,15 @@ fn save_or_print(edit editor: Editor) {
     editor.save_changes()
     if editor.file is some(file) { file.confirm_holds(editor.app.sheet) }
   } catch e {
-    Console.print(sheet_file.to_printable_json(editor.app.sheet))
-    fail Failure { message: "can't save the sheet, so its file's text is printed above: {e}" }
+    file = editor.file else panic("only a file's save can fail")
+    spare = file.save_spare(editor.app.sheet) catch no_spare {
+      Console.print(sheet_file.to_printable_json(editor.app.sheet))
+      fail Failure {
+        message: "can't save the sheet, so its file's text is printed above: {e}. No spare could be written either: {no_spare}",
+      }
+    }
+
+    fail Failure { message: "can't save the sheet, so it's in {spare} instead: {e}" }
   }
 }
 

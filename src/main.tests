@@ -54,7 +54,7 @@ test "the deepest cycle is saved and read back" {
   expect saved_strips() == ["aa"]
 }
 
-test "a sheet that can't be saved is printed at the end" {
+test "a sheet that can't be saved, even in a spare, is printed at the end" {
   Fs.free_bytes = 0
   Stdin.after(2s, "q")
   expect run_typing("n") == 1

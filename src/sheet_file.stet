@@ -1,5 +1,6 @@
 // Keeps a sheet in a JSON file.
 import file_changes { Snapshot }
+import io
 import json
 import ./sheet { Sheet, max_length }
 
@@ -37,6 +38,22 @@ pub fn SheetFile.save(edit self, current: Sheet) {
   @unconfirmed = attempt
   @seen.replace_if_unchanged(@path, text, mode: 0o666)  // Without a mode, a new file is private.
   (@seen, @unconfirmed) = (attempt, none)
+}
+
+// Saves the sheet beside the file, under the first spare name that's free, and returns that name.
+pub fn SheetFile.save_spare(self, current: Sheet) -> Text {
+  // That call refuses any name that's taken, so a spare never replaces anything.
+  claim never uses files except [io.save_new_private]
+  claim if succeeds { io.save_new_private returned _ }
+
+  text = to_json(current)
+  var number = 1
+  loop {
+    spare: Path = if number == 1 { "{@path}.unsaved" } else { "{@path}.unsaved-{number}" }
+    number += 1
+    io.save_new_private(spare, text) catch io.Error { reason: :exists, .. } { continue }
+    return spare.display()
+  }
 }
 
 // What has become of a file that no longer holds its sheet.

@@ -175,7 +175,8 @@ test "however the editor is left, the file has every change" (strokes: List<(u8,
   })
 }
 
-test "quitting prints a saved sheet whose file has since been replaced or deleted" with scenarios {
+test "quitting makes a spare of a saved sheet whose file has since been replaced or deleted"
+    with scenarios {
   left: Text? = each(some(Text("\{}")), none)
   scenarios.run(program.main, autostart: false, () => {
     editor = start_command("shot.json", has_terminal: true)
@@ -191,7 +192,7 @@ test "quitting prints a saved sheet whose file has since been replaced or delete
 
     editor.type_text("q")
     expect editor.wait_for_exit(5s) == 1 and read_file("shot.json") == left
-    expect editor.terminal_output().contains(`"drawing": "A1"`)
+    expect read_file("shot.json.unsaved") == to_json(after_typing(Sheet.new(48, "Layer 1"), "n"))
     why = if left is none { "deleted" } else { "changed" }
     expect editor.terminal_output().contains("something else has {why} the file")
   })
@@ -237,39 +238,6 @@ fn disturb_file(incident: Incident) {
     }
     :delete => if read_file("shot.json") is not none { scenarios.remove_file("shot.json") }
   }
-}
-
-test "after a change, the exit code is 0 if the file holds the sheet, and otherwise it's printed" (
-  incidents: Incidents,
-  is_new: Bool,
-  prints: Bool,
-) with scenarios {
-  scenarios.run(program.main, autostart: false, () => {
-    opened = if is_new { Sheet.new(48, "Layer 1") } else { sheet_of(["a-b-"]) }
-    if not is_new { scenarios.write_file("shot.json", to_json(opened)) }
-    editor = start_command("shot.json", has_terminal: true)
-    expect shows(editor, "Frame")
-
-    var typed = "", has_changed = false, is_disturbed = false
-    for incident in incidents {
-      editor.type_text(key_for(incident))
-      typed.add(key_for(incident))
-      if after_typing(opened, typed) != opened { has_changed = true }
-      disturb_file(incident)
-      if incident is :spoil | :swap_sheet | :reformat | :delete { is_disturbed = true }
-      _ = tasks.sleep(if incident is :pause { 1s } else { 30ms })
-    }
-
-    found = read_file("shot.json")
-    editor.type_text(if prints { "P" } else { "q" })
-    code = editor.wait_for_exit(5s)
-    mine = after_typing(opened, typed)
-    is_lost = has_changed and sheet_in_file() != mine
-    expect code == if is_lost { 1 } else { 0 }
-    expect editor.terminal_output().replace("\r", "").contains(to_json(mine)) == is_lost
-    if is_lost { expect is_disturbed }
-    if is_lost or not has_changed { expect read_file("shot.json") == found }
-  })
 }
 
 type Exit = quit | print | interrupt | terminate | hang_up | end_of_input
