@@ -45,6 +45,12 @@ class Editor(contextlib.AbstractContextManager):
     def type(self, keys):
         os.write(self.keyboard, keys.encode())
 
+    def stop_output(self):
+        termios.tcflow(self.terminal, termios.TCOOFF)
+
+    def resume_output(self):
+        termios.tcflow(self.terminal, termios.TCOON)
+
     def close_terminal(self):
         os.close(self.keyboard)
         self.keyboard = None
