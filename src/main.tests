@@ -257,3 +257,73 @@ test "a change is saved within a quarter of a second and one key, however many k
 
   expect keys_done == typed.size and unsaved_since is none
 }
+
+fn is_on_disk(mine: Sheet) -> Bool {
+  text = sheet_file.to_json(mine)
+  ["shot.json", "shot.json.unsaved"].any(
+    name => Fs.files.get(name) is some(found) and found == text
+  )
+}
+
+// A terminal that takes no output from `freezes` on.
+type FrozenOutput { freezes: MonotonicTime, last_sheet: Sheet }
+
+// On a real terminal, `write` and `flush` would hold up the whole program.
+fn FrozenOutput.block(self) {
+  if Clock.monotonic() >= @freezes { expect is_on_disk(@last_sheet) }
+}
+
+FrozenOutput is Stdout {
+  fn write(self, _data: [u8]) { @block() }
+
+  fn flush(self) -> Stdout.flush {
+    @block()
+    :done
+  }
+
+  fn write_unbuffered(self, _data: [u8], _more_ms: Int) -> Stdout.write_unbuffered {
+    if Clock.monotonic() < @freezes { return :done }
+    if tasks.sleep(@freezes + 1h - Clock.monotonic()) is :woke { :done } else { :canceled }
+  }
+}
+
+test "a terminal that takes no output holds up no save, however the editor is left" (
+  strokes: Strokes,
+  is_spoiled: Bool,
+) {
+  (last_key, signal) = each(
+    ("q", none),
+    ("P", none),
+    ("\x03", none),
+    ("", some(unix.SignalKind.term)),
+    ("", some(:hup)),
+    ("\x1a", some(:term)),
+  )
+  sim.set_max_delay(0ms)  // The write's own time isn't part of the promise.
+  run_as_written()
+  var app = App.new(sheet_of(["a-b-"])), session = ui.Session.new((80, 24)), at = 1s
+  Fs.files["shot.json"] = sheet_file.to_json(app.sheet).into_bytes()
+
+  // Even the shortest run starts with a change.
+  for (choice, pause) in [(u8(0), u8(0))] + strokes {
+    key = "{Char("p+-Jnujk"[choice % 8])}"
+    at += Duration.from_ms(Int(pause))
+    Stdin.after(at, key)
+    session.send_keys(key)
+  }
+
+  _ = session.render((edit provider) => with ui.View = edit provider { view.show(edit app, "") })
+  if not last_key.is_empty() { Stdin.after(at, last_key) }
+  if signal is some(kind) { Signals.after(at + 150ms, kind) }
+
+  output = FrozenOutput { freezes: Clock.monotonic() + 500ms, last_sheet: app.sheet }
+  _ = tasks.all(
+    () => with Stdout = output { main() },
+    () => {
+      _ = tasks.sleep(500ms)
+      if is_spoiled { Fs.write_file("shot.json", "\{}") }
+      _ = tasks.sleep(at)
+      expect is_on_disk(app.sheet)
+    },
+  )
+}
