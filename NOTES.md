@@ -53,7 +53,7 @@ None.
 - `n` counts on from the hold at or before the cursor, or else the lane's first, and in a cycle from its first drawing. It adds one to the number at the end of that name, keeps at least as many digits, and goes on past every name that's on the sheet, in any case, on any layer. A name with no number counts as 0, and a number may have any length. A blank lane starts its own series, with the first letter whose 1 is free, or else shares A.
 - A drawing is known by its name, on every layer. A typed name that differs from one on the sheet only in case means that drawing. Names in a file are compared exactly.
 - Undo goes back to the start of the session, without a limit, and takes back pins like any other change.
-- A change is saved within a quarter of a second, however many keys are waiting. While the terminal takes no output, it may take half a second. Only the key being carried out, and the write itself, may add to either. It's also saved before Ctrl-Z suspends the editor. A new file is made at the first change, with mode 666 less the umask, and a file that's already there keeps its mode. If a save fails, or finds that something else has changed the file, the screen says so and the save is tried again, but never over someone else's change. A save that fails leaves the old sheet or the new one, and the next puts that right, even after an undo.
+- A change is saved within a quarter of a second, however many keys are waiting. While the terminal takes no output, keys are still carried out, and a save may take half a second, even if the editor is left meanwhile. Only the key being carried out, and the write itself, may add to either. It's also saved before Ctrl-Z suspends the editor. A new file is made at the first change, with mode 666 less the umask, and a file that's already there keeps its mode. If a save fails, or finds that something else has changed the file, the screen says so and the save is tried again, but never over someone else's change. A save that fails leaves the old sheet or the new one, and the next puts that right, even after an undo.
 - After any change, even one that was undone, the file is read again at the end. If the sheet can't be saved, or the file no longer holds it, it goes in a spare, and what something else did to the file is left alone. The same sheet in another layout of JSON counts as held. After only looking, the file isn't checked.
 - A control character in a name is never sent to the terminal. The screen and the printout show a stand-in, and the JSON of an unsaved sheet has its escape.
 - A lane is at least 12 columns wide on the screen. Each widens on its own to show its longest drawing name whole, up to names of 24 columns, also in a cycle and in the top row's brackets, but not so far as to push the pictures' numbers off the terminal. Its width doesn't change as the cursor moves, and the cursor's lane is always on the screen.

@@ -104,7 +104,7 @@ The proofs don't cover reading the keys, or drawing the screen and the printout.
 - That how fast the keys arrive doesn't change the sheet, and that a terminal's own keys, its replies and pastes stay whole.
 - That each frame's drawing can be read from the screen and the printout, how wide each lane is and which are shown, and that no name can send a command to the terminal.
 - That the editor nests cycles at most 64 deep, and that a typed name matches a drawing whatever its capitals.
-- Saving and reading back, including how soon it happens while keys are waiting, Ctrl-Z and signals, a crash, a full or failing disk, two editors on one file, the file's mode, and a file that's replaced or deleted. The half second that a save takes on a frozen terminal was only measured by hand.
+- Saving and reading back, including how soon it happens while keys are waiting, Ctrl-Z and signals, a crash, a full or failing disk, two editors on one file, the file's mode, a file that's replaced or deleted, and the half second that a save may take on a frozen terminal.
 
 ## What's checked as it runs
 A file is refused if its shot is over an hour, a lane doesn't fit the shot, two holds overlap, or a drawing would never be seen. That a cycle's pass starts with a drawing and has no pins is checked whenever one is read or made.
@@ -120,7 +120,7 @@ Before the editor exits with 0 after a change, it reads the file again and check
 | tally.stet, tally_proofs.stet | The counts, and why the frames that they skip can show nothing new |
 | app.stet, app_promises.stet, names.stet | The cursor, the commands and undo, the rules that they keep, and the names of new drawings |
 | view.stet, grid.stet, keys.stet | The screen and its keys |
-| keyboard.stet | Telling the Esc key from the start of a terminal's own keys |
+| keyboard.stet, backlog.stet | Telling the Esc key from the start of a terminal's own keys, and queuing output for a terminal that takes none |
 | printout.stet, marks.stet, wording.stet | The printed sheet, and the marks and words that it shares with the screen |
 | main.stet, sheet_file.stet, sample.stet | The command line, saving, and the sample shot |
 | model.tests, shot_model.tests, send_model.tests | The frame-by-frame model, of a lane, of a whole shot and of a send |

@@ -5,9 +5,11 @@ import cli
 import io
 import json
 import screen_io { ScreenIo }
+import tasks
 import terminal
 import extra/term_ui as ui
 import ./app { App, frames_per_second }
+import ./backlog { Backlog, Unsent }
 import ./keyboard { Keyboard, Unread }
 import ./printout
 import ./sample
@@ -31,6 +33,9 @@ const save_interval = 200ms
 
 type Failure { message: LogLine }
 
+// Why the last save failed, and what became of the sheet.
+type Unsaved = in_spare(reason: LogLine, name: Text) | nowhere(reason: LogLine, no_spare: io.Error)
+
 // `kept` is the sheet that was last read from the file or saved in it. It's none if there's no file
 // yet, or if a failed save has replaced that sheet. The sample has no file.
 type Editor {
@@ -40,6 +45,7 @@ type Editor {
   save_error: Text? = none,
   // When the changes that aren't saved yet have to be.
   save_due: MonotonicTime = MonotonicTime.distant_past(),
+  unsaved: Unsaved? = none,
 }
 
 fn open(path: Path) -> (SheetFile?, Sheet?) {
@@ -101,47 +107,74 @@ fn autosave(edit editor: Editor) {
   if ui.every("save", editor.save_due - Clock.monotonic()) { editor.save_if_due() }
 }
 
-// Takes over the terminal, runs the view until it ends, and then puts the terminal back.
-fn run_on_screen(edit editor: Editor) -> ui.Ending {
+fn Editor.save_and_confirm(edit self) {
+  // This only succeeds for a changed sheet once it has been read back from its file.
+  claim if succeeds and (old @app).has_been_edited() and (old @file) is not none {
+    last SheetFile.confirm_holds(_, found) returned _ and found == (old @app).sheet
+  }
+
+  if not @app.has_been_edited() { return }
+
+  // Something else may have replaced or deleted the file since the last save.
+  @save_changes()
+  if @file is some(file) { file.confirm_holds(@app.sheet) }
+}
+
+// A signal may have canceled the task by now.
+fn Editor.save_last(edit self) {
+  claim if @unsaved is none { Editor.save_and_confirm returned _ }
+
+  as_cleanup(() => @save_and_confirm()) catch e {
+    file = @file else panic("only a file's save can fail")
+    @unsaved = Unsaved.in_spare(
+      "{e}",
+      tasks.uncanceled(forever, () => file.save_spare(@app.sheet)),
+    ) catch no_spare {
+      :nowhere("{e}", no_spare)
+    }
+  }
+}
+
+fn edit_and_save(edit editor: Editor) -> ui.Ending {
   title: Text = if editor.file is some(file) { file.name() } else { "a sample, which isn't saved" }
-  (ending, received) = terminal.full_screen(
-    time_to_stop,
-    screen => with ScreenIo = screen.io(), Unread = keyboard.Input.new(), ScreenIo = Keyboard {} {
-      options = ui.Options { uses_mouse: false, uses_alt: false }
-      ui.run(edit editor, options, (edit draft, edit provider) => with ui.View = edit provider {
-        view.show(edit draft.app, title)
-        autosave(edit draft)
-      })
-    },
-  )
+  options = ui.Options { uses_mouse: false, uses_alt: false }
+  ending = with Unread = keyboard.Input.new(), ScreenIo = Keyboard {} {
+    ui.run(edit editor, options, (edit draft, edit provider) => with ui.View = edit provider {
+      view.show(edit draft.app, title)
+      autosave(edit draft)
+    })
+  }
+
+  editor.save_last()
+  ending
+}
+
+// The last save comes before the terminal is put back, since that waits for it to take output.
+fn run_on_screen(edit editor: Editor) -> ui.Ending {
+  (ending, received) = terminal.full_screen(time_to_stop, screen => {
+    with ScreenIo = screen.io(), Unsent = backlog.Output.new() {
+      backlog.send_while(() => with ScreenIo = Backlog {} { edit_and_save(edit editor) })
+    }
+  })
 
   // If a signal stopped the program, it exits by that signal once main has returned.
   if received is some(signal) { Signals.exit_with_signal(signal) }
   ending
 }
 
-fn save_or_print(edit editor: Editor) {
-  // This only succeeds for a changed sheet once it has been read back from its file.
-  claim if succeeds and (old editor).app.has_been_edited() and (old editor).file is not none {
-    last SheetFile.confirm_holds(_, found) returned _ and found == (old editor).app.sheet
-  }
-
-  if not editor.app.has_been_edited() { return }
-
-  // Something else may have replaced or deleted the file since the last save.
-  {
-    editor.save_changes()
-    if editor.file is some(file) { file.confirm_holds(editor.app.sheet) }
-  } catch e {
-    file = editor.file else panic("only a file's save can fail")
-    spare = file.save_spare(editor.app.sheet) catch no_spare {
+fn fail_if_unsaved(editor: Editor) {
+  unsaved = editor.unsaved else return
+  match unsaved {
+    :in_spare(reason, name) => fail Failure {
+      message: "can't save the sheet, so it's in {name} instead: {reason}",
+    }
+    :nowhere(reason, no_spare) => {
       Console.print(sheet_file.to_printable_json(editor.app.sheet))
+      Log.line("lanes: can't save a spare: {no_spare}")
       fail Failure {
-        message: "can't save the sheet, so its file's text is printed above: {e}. No spare could be written either: {no_spare}",
+        message: "can't save the sheet, so its file's text is printed above: {reason}",
       }
     }
-
-    fail Failure { message: "can't save the sheet, so it's in {spare} instead: {e}" }
   }
 }
 
@@ -155,16 +188,16 @@ fn print_sheet(shot: Sheet) {
 
 fn edit_sheet(file: SheetFile?, saved: Sheet?) -> u8 {
   proved require if saved is some(shot) { shot.length <= max_length }
-  claim if succeeds { save_or_print returned _ }
+  claim if succeeds { Editor.save_and_confirm returned _ }
 
   opened = saved else Sheet.new(2 * frames_per_second, "Layer 1")
   var editor = Editor { app: App.new(opened), file, kept: saved }
   ending = run_on_screen(edit editor) catch e {
-    save_or_print(edit editor)
+    fail_if_unsaved(editor)
     fail Failure { message: "can't use the terminal: {e}" }
   }
 
-  save_or_print(edit editor)
+  fail_if_unsaved(editor)
   if editor.app.prints_on_exit { print_sheet(editor.app.sheet) }
   match ending {
     :quit => 0
