@@ -324,3 +324,24 @@ test "editors that end together each get a spare of their own" with scenarios {
     }
   })
 }
+
+test "a signal doesn't end the editor before its last save, however slow that is" (
+  sync_seconds: u8,
+  is_spoiled: Bool,
+  has_quit: Bool,
+) with scenarios {
+  exit = each(Exit.terminate, :hang_up)
+  scenarios.run(program.main, autostart: false, () => {
+    editor = start_command("shot.json", has_terminal: true)
+    expect shows(editor, "Frame")
+    if is_spoiled { disturb_file(:spoil) }
+    scenarios.set_disk_fault(:slow(1s * Int(sync_seconds) + 1s))
+    editor.type_text(if has_quit { "nq" } else { "n" })
+    _ = tasks.sleep(100ms)
+    leave(editor, exit)
+
+    expect editor.wait_for_exit(1h) == exit_code(exit, is_spoiled)
+    mine = to_json(after_typing(Sheet.new(48, "Layer 1"), "n"))
+    expect read_file("shot.json") == mine or read_file("shot.json.unsaved") == mine
+  })
+}
