@@ -7,15 +7,17 @@ const frame_wait = 100ms
 
 const changed = tasks.Notify.new()
 
-pub type Output { text: Text = "" }
+pub type Output { text: Text = "", is_finished: Bool = false }
 
-pub shared port Unsent = Output { add, is_empty, all, remove_first }
+pub shared port Unsent = Output { add, is_empty, all, remove_first, finish, has_finished }
 
 pub fn Output.new() -> Output { Output {} }
 fn Output.add(edit self, more: Str) { @text.add(more) }
 fn Output.is_empty(self) -> Bool { @text.is_empty() }
 fn Output.all(self) -> Text { @text }
 fn Output.remove_first(edit self, size: Size) { @text = copy @text[size..] }
+fn Output.finish(edit self) { @is_finished = true }
+fn Output.has_finished(self) -> Bool { @is_finished }
 
 // Wraps the terminal's provider. Use it inside `send_while`.
 pub data Backlog {}
@@ -25,14 +27,14 @@ pub Backlog is ScreenIo {
 
   fn draw(self, text: Str) -> ScreenIo.draw {
     enqueue(text)
-    _ = changed.wait_until(frame_wait, () => Unsent.is_empty())
+    _ = wait_until_sent(frame_wait)
     :done
   }
 
   fn write(self, text: Str) { enqueue(text) }
 
   fn suspend(self) -> ScreenIo.suspend {
-    if changed.wait_until(() => Unsent.is_empty()) { ScreenIo.suspend() } else { :canceled }
+    if wait_until_sent() { ScreenIo.suspend() } else { :canceled }
   }
 }
 
@@ -41,18 +43,32 @@ fn enqueue(text: Str) {
   changed.wake_all()
 }
 
+// Returns false if the time runs out first, or the task is canceled.
+pub fn wait_until_sent(timeout: Duration = forever) -> Bool {
+  changed.wait_until(timeout, () => Unsent.is_empty())
+}
+
 fn keep_sending() {
-  while changed.wait_until(() => not Unsent.is_empty()) {
+  while changed.wait_until(() => not Unsent.is_empty() or Unsent.has_finished()) {
     text = Unsent.all()
-    if ScreenIo.draw(text) is not :done { return }
+    if text.is_empty() { return }
+    _ = ScreenIo.draw(text)  // Nothing cancels this, so it only fails if the terminal has gone.
     Unsent.remove_first(text.size)
     changed.wake_all()
   }
 }
 
-// Sends what's queued while `f` runs. Then it blocks the program until the terminal takes the rest.
+// Runs `f`, and sends all that it queues, even after a signal.
 pub fn send_while<R: Plain>(f: fn() -> R) -> R {
-  outcome = tasks.cancel_when(f, keep_sending)
-  ScreenIo.write(Unsent.all())
+  (outcome, _) = tasks.all(
+    () => {
+      returned = f()
+      Unsent.finish()
+      changed.wake_all()
+      returned
+    },
+    () => tasks.uncanceled(forever, keep_sending),
+  )
+
   outcome
 }

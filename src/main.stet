@@ -5,6 +5,7 @@ import cli
 import io
 import json
 import screen_io { ScreenIo }
+import sockets
 import tasks
 import terminal
 import extra/term_ui as ui
@@ -25,7 +26,7 @@ data Options {
 
 Options is cli.Cli { file as "FILE" }
 
-// How long the program has to finish after a signal such as SIGTERM.
+// After a signal such as SIGTERM, how long to wait for the sheet's file, and then for the terminal.
 const time_to_stop = 5s
 
 // This leaves time for the write itself, within the quarter of a second that NOTES.md promises.
@@ -78,10 +79,16 @@ fn Editor.save_changes(edit self) {
   @kept = @app.sheet
 }
 
+// A signal cancels the task, but the keys that have been read are still carried out. They can use
+// up all the time that `as_cleanup` allows, so each later save gets its own.
+fn even_if_canceled<E>(save: fn() fails E) {
+  if tasks.is_canceled() { tasks.uncanceled(time_to_stop, save) } else { as_cleanup(save) }
+}
+
 // Editing goes on after a save fails, and the save is tried again.
 fn Editor.try_to_save(edit self) {
   @save_error = none
-  @save_changes() catch e { @save_error = "{e}" }
+  even_if_canceled(() => @save_changes()) catch e { @save_error = "{e}" }
 }
 
 // The interval starts again after each try, and whenever there's nothing to save.
@@ -120,11 +127,10 @@ fn Editor.save_and_confirm(edit self) {
   if @file is some(file) { file.confirm_holds(@app.sheet) }
 }
 
-// A signal may have canceled the task by now.
 fn Editor.save_last(edit self) {
   claim if @unsaved is none { Editor.save_and_confirm returned _ }
 
-  as_cleanup(() => @save_and_confirm()) catch e {
+  even_if_canceled(() => @save_and_confirm()) catch e {
     file = @file else panic("only a file's save can fail")
     @unsaved = Unsaved.in_spare(
       "{e}",
@@ -149,11 +155,31 @@ fn edit_and_save(edit editor: Editor) -> ui.Ending {
   ending
 }
 
-// The last save comes before the terminal is put back, since that waits for it to take output.
+// Runs `f`, and waits for the terminal to take its output. After a signal, a terminal that stays
+// frozen would block whatever came next, so the program ends here.
+fn finish_drawing(f: fn() -> ui.Ending) -> ui.Ending {
+  sockets.receive_signals([:term, :int, :hup, :quit], signals => {
+    ending = f()
+    if backlog.wait_until_sent() { return ending }
+    tasks.uncanceled(forever, () => {
+      if not backlog.wait_until_sent(time_to_stop) and signals.next(wait: 0s) is some(signal) {
+        Signals.exit_with_signal(signal)
+        tasks.quit(1)
+      }
+    })
+
+    ending
+  })
+}
+
+// The last save comes before the terminal is put back, since that waits for it to take output. Any
+// time limit on a signal here could end the program in the middle of that save.
 fn run_on_screen(edit editor: Editor) -> ui.Ending {
-  (ending, received) = terminal.full_screen(time_to_stop, screen => {
+  (ending, received) = terminal.full_screen(forever, screen => {
     with ScreenIo = screen.io(), Unsent = backlog.Output.new() {
-      backlog.send_while(() => with ScreenIo = Backlog {} { edit_and_save(edit editor) })
+      backlog.send_while(() => with ScreenIo = Backlog {} {
+        finish_drawing(() => edit_and_save(edit editor))
+      })
     }
   })
 

@@ -317,13 +317,19 @@ test "a terminal that takes no output holds up no save, however the editor is le
   if signal is some(kind) { Signals.after(at + 150ms, kind) }
 
   output = FrozenOutput { freezes: Clock.monotonic() + 500ms, last_sheet: app.sheet }
-  _ = tasks.all(
-    () => with Stdout = output { main() },
-    () => {
-      _ = tasks.sleep(500ms)
-      if is_spoiled { Fs.write_file("shot.json", "\{}") }
-      _ = tasks.sleep(at)
-      expect is_on_disk(app.sheet)
-    },
-  )
+
+  // This runs in a task, since after a signal the program ends by `tasks.quit`.
+  tasks.each_index(1, _ => {
+    _ = tasks.all(
+      () => with Stdout = output { main() },
+      () => {
+        _ = tasks.sleep(500ms)
+        if is_spoiled { Fs.write_file("shot.json", "\{}") }
+        _ = tasks.sleep(at)
+        expect is_on_disk(app.sheet)
+      },
+    )
+  })
+
+  expect is_on_disk(app.sheet) and Signals.exit_signal == signal
 }

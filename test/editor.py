@@ -23,12 +23,12 @@ def holds(path):
 
 
 class Editor(contextlib.AbstractContextManager):
-    def __init__(self, path, umask=0o022):
+    def __init__(self, path, umask=0o022, command=(PROGRAM,)):
         self.keyboard, self.terminal = pty.openpty()
         fcntl.ioctl(self.terminal, termios.TIOCSWINSZ, struct.pack("4H", 24, 80, 0, 0))
         self.output = b""
         self.process = subprocess.Popen(
-            [PROGRAM, path],
+            [*command, path],
             stdin=self.terminal,
             stdout=self.terminal,
             stderr=self.terminal,

@@ -39,11 +39,12 @@ for keys, signal, code in [
         assert editor.exit_code() == code
         assert (b"Drawings: A1, A2" in editor.output) == (keys == "nP")
 
-# The editor ends by itself, though the terminal never takes output again.
-with frozen_session() as (editor, path):
-    path.write_text("{}")
-    editor.type("n")
-    time.sleep(0.15)
-    editor.process.send_signal(SIGTERM)
-    assert editor.process.wait(timeout=20) == -SIGTERM
-    assert holds(f"{path}.unsaved") == MINE and path.read_text() == "{}"
+# A signal ends the editor, even after q, though the terminal never takes output again.
+for keys in ["n", "nq"]:
+    with frozen_session() as (editor, path):
+        path.write_text("{}")
+        editor.type(keys)
+        time.sleep(0.15)
+        editor.process.send_signal(SIGTERM)
+        assert editor.process.wait(timeout=20) == -SIGTERM
+        assert holds(f"{path}.unsaved") == MINE and path.read_text() == "{}"

@@ -68,3 +68,11 @@ with unsaved_session(spoil=lambda path: shutil.rmtree(path.parent)) as (editor, 
     editor.type("q")
     assert editor.exit_code() == 1
 assert b'"drawing": "A2"' in editor.output and not folder.exists()
+
+# A shell's `kill` resumes a suspended editor in the background, where it can't take the terminal back.
+shell = ["bash", "-c", 'set -m; "$0" "$1"; kill %1; read', PROGRAM]
+with Editor("shot.json", command=shell) as editor:
+    Path("shot.json").write_text("{}")
+    editor.type("njjn\x1a")
+    editor.wait_until(lambda: b"shot.json.unsaved" in editor.output)
+assert holds("shot.json.unsaved") == MINE
