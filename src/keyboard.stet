@@ -31,7 +31,9 @@ fn origin_of(run: [u8]) -> Origin {
     // A report of the mouse has three more bytes.
     ['[', 'M', .., last] if last >= ' ' => if run.size == 5 { :terminal } else { :undecided }
 
-    // A reply's text ends with Esc `\` or a bell.
+    // A reply's text starts in one of these ways, and ends with Esc `\` or a bell.
+    [']', '0'..='9' | 'l' | 'L'] | ['P', '0'..='9' | '>' | '!'] | ['_', 'G'] => :undecided
+    [']' | 'P' | '_', _] => :typed
     [']' | 'P' | '_', .., '\x1b', '\\'] => :terminal
     [.., '\x1b', _] => :typed
     [']', .., '\x07'] => :terminal

@@ -82,6 +82,11 @@ test "a terminal's key or reply that has no command does nothing, in a question 
   expect holds_after("\rD\x1b{run}2\r", pause: 500ms) == "A1 1-2, A2 3-4, A3 5-6, D2 7-48"
 }
 
+test "keys that can't begin a reply don't wait for its end" {
+  Signals.after(1020ms, :term)
+  expect holds_after("\x1b]x") == "A1 1-2, A2 3-4, A3 5-6, A4 7-47"
+}
+
 test "a paste is text and never commands, however it's split" {
   expect holds_after("\r\x1b[200~D2\x1b[201~\r") == "A1 1-2, A2 3-4, A3 5-6, D2 7-48"
 
