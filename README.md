@@ -83,6 +83,10 @@ Of `i` and `d`:
 - Holds that started together, on any layers, still do. After `i`, a shot without cycles needs exactly the same pictures.
 - When `i` has added a frame, `d` straight afterwards is allowed, and gives back exactly the sheet that was there.
 
+Of spares:
+- A spare of the sheet is tried exactly when the last save, or reading it back, fails.
+- A spare is only ever written by the library's call that makes a private file and refuses a name that's taken.
+
 Of the longest shot:
 - No sheet of more than 86,400 frames is edited, brought back by undo or redo, or printed.
 
@@ -105,6 +109,7 @@ The proofs don't cover reading the keys, or drawing the screen and the printout.
 - That each frame's drawing can be read from the screen and the printout, how wide each lane is and which are shown, and that no name can send a command to the terminal.
 - That the editor nests cycles at most 64 deep, and that a typed name matches a drawing whatever its capitals.
 - Saving and reading back, including how soon it happens while keys are waiting, Ctrl-Z and signals, a crash, a full or failing disk, two editors on one file, the file's mode, a file that's replaced or deleted, and the half second that a save may take on a frozen terminal.
+- That every way of leaving reaches the last save, however slow the editor or the disk is, and what a spare holds, its name, its mode and its message.
 
 ## What's checked as it runs
 A file is refused if its shot is over an hour, a lane doesn't fit the shot, two holds overlap, or a drawing would never be seen. That a cycle's pass starts with a drawing and has no pins is checked whenever one is read or made.
@@ -122,5 +127,5 @@ Before the editor exits with 0 after a change, it reads the file again and check
 | view.stet, grid.stet, keys.stet | The screen and its keys |
 | keyboard.stet, backlog.stet | Telling the Esc key from the start of a terminal's own keys, and queuing output for a terminal that takes none |
 | printout.stet, marks.stet, wording.stet | The printed sheet, and the marks and words that it shares with the screen |
-| main.stet, sheet_file.stet, sample.stet | The command line, saving, and the sample shot |
+| main.stet, sheet_file.stet, sample.stet | The command line, saving and spares, and the sample shot |
 | model.tests, shot_model.tests, send_model.tests | The frame-by-frame model, of a lane, of a whole shot and of a send |

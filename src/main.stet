@@ -130,15 +130,23 @@ fn Editor.save_and_confirm(edit self) {
 fn Editor.save_last(edit self) {
   claim if @unsaved is none { Editor.save_and_confirm returned _ }
 
-  even_if_canceled(() => @save_and_confirm()) catch e {
-    file = @file else panic("only a file's save can fail")
-    @unsaved = Unsaved.in_spare(
-      "{e}",
-      tasks.uncanceled(forever, () => file.save_spare(@app.sheet)),
-    ) catch no_spare {
-      :nowhere("{e}", no_spare)
-    }
+  // A spare of this sheet is tried exactly when that fails.
+  claim if Editor.save_and_confirm returned _ {
+    SheetFile.save_spare never called
+  } else {
+    SheetFile.save_spare(current: (old @app).sheet) called
   }
+
+  even_if_canceled(() => @save_and_confirm()) catch e { @unsaved = @try_spare("{e}") }
+}
+
+fn Editor.try_spare(self, reason: LogLine) -> Unsaved {
+  file = @file else panic("only a file's save can fail")
+  name = tasks.uncanceled(forever, () => file.save_spare(@app.sheet)) catch no_spare {
+    return :nowhere(reason, no_spare)
+  }
+
+  :in_spare(reason, name)
 }
 
 fn edit_and_save(edit editor: Editor) -> ui.Ending {
