@@ -1,6 +1,7 @@
 #!/usr/bin/env python3
 """Changes a sheet and leaves the built program, $PROGRAM, while its terminal takes no output."""
 import contextlib
+import os
 import tempfile
 import time
 from pathlib import Path
@@ -10,11 +11,14 @@ from editor import Editor, holds
 
 MINE = [("A1", 1, 2), ("A2", 3, 48)]
 
+# Other scripts save huge sheets meanwhile, and a sync on their disk would wait for those.
+QUIET_DISK = "/dev/shm" if os.access("/dev/shm", os.W_OK) else "."
+
 
 @contextlib.contextmanager
 def frozen_session():
-    path = Path(tempfile.mkdtemp(dir=".")) / "shot.json"
-    with Editor(path) as editor:
+    with tempfile.TemporaryDirectory(dir=QUIET_DISK) as folder, Editor(f"{folder}/shot.json") as editor:
+        path = Path(folder) / "shot.json"
         editor.type("njj")
         editor.wait_until(path.exists)
         editor.stop_output()
