@@ -55,7 +55,7 @@ None.
 - Undo goes back to the start of the session, without a limit, and takes back pins like any other change.
 - A change is saved within a quarter of a second, however many keys are waiting. While the terminal takes no output, keys are still carried out, and a save may take half a second, even if the editor is left meanwhile. Only the key being carried out, and the write itself, may add to either. It's also saved before Ctrl-Z suspends the editor. A new file is made at the first change, with mode 666 less the umask, and a file that's already there keeps its mode. If a save fails, or finds that something else has changed the file, the screen says so and the save is tried again, but never over someone else's change. A save that fails leaves the old sheet or the new one, and the next puts that right, even after an undo.
 - After any change, even one that was undone, the file is read again at the end. If the sheet can't be saved, or the file no longer holds it, it goes in a spare, and what something else did to the file is left alone. The same sheet in another layout of JSON counts as held. After only looking, the file isn't checked.
-- After a signal, the editor carries out the keys that it has read and makes its last save, however long that takes. If a save in its file then takes over five seconds, the sheet goes in a spare. It then waits five seconds for a terminal that takes no output, and ends with no message.
+- After a signal, the editor carries out the keys that it has read and makes its last save, however long that takes. If a save in its file then takes over five seconds, the sheet goes in a spare. If the terminal takes no output for five seconds more, the editor ends without its message.
 - A control character in a name is never sent to the terminal. The screen and the printout show a stand-in, and the JSON of an unsaved sheet has its escape.
 - A lane is at least 12 columns wide on the screen. Each widens on its own to show its longest drawing name whole, up to names of 24 columns, also in a cycle and in the top row's brackets, but not so far as to push the pictures' numbers off the terminal. Its width doesn't change as the cursor moves, and the cursor's lane is always on the screen.
 - The marks of inner cycles give way to a drawing's name. A name that's still too long, for those 24 columns or for the terminal, loses its beginning. A layer's name widens nothing, and loses its end. The printout has them all in full.

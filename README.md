@@ -45,7 +45,7 @@ On a new sheet, `njjnjjnjvgc` puts up three drawings on twos and cycles them to 
 
 Keys that arrive together, as over a lagging connection or behind a slow change, do what they do when typed slowly. There's one limit: a run that spells one of a terminal's own keys or replies, such as Esc `[D` for Left or Esc `[d` for rxvt's Shift-Left, or that has a digit after its `[`, is a single key, known or not. NOTES.md lists those runs.
 
-If you've changed the sheet and its file doesn't hold it at the end, even after a signal or a closed terminal, the sheet is saved in a spare, and your own file is left alone. The spare of shot.json is shot.json.unsaved, or the first free one of shot.json.unsaved-2, shot.json.unsaved-3 and so on. It never replaces anything, only you may read it, and it opens like any sheet. The message gives the reason and the spare's name. If the spare can't be written either, the sheet's JSON is printed. The exit code is 1, unless a signal ended the editor.
+If you've changed the sheet and its file doesn't hold it at the end, even after SIGTERM, SIGHUP or a closed terminal, the sheet is saved in a spare, and your own file is left alone. The spare of shot.json is shot.json.unsaved, or the first free one of shot.json.unsaved-2, shot.json.unsaved-3 and so on. It never replaces anything, only you may read it, and it opens like any sheet. The message gives the reason and the spare's name. If the spare can't be written either, the sheet's JSON is printed. The exit code is 1, unless a signal ended the editor.
 
 ## What's proved
 In these rules a cycle counts as one hold. The drawings inside it keep their own timing, so a send, `i` or `d` can put them out of step with another layer, and change how many pictures the shot needs.
