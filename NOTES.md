@@ -5,23 +5,20 @@ None.
 
 ## Rules that must always hold
 1. Every lane adds up to exactly the length of the shot, blanks included.
-2. A pinned pose stays on its frame until I unpin it.
-3. No drawing is ever squeezed to no frames, even inside a cycle.
-4. A move that's refused changes nothing.
-5. A drawing is counted once, however often I reuse it, and so is a combined picture.
-6. Changing which layer is in front changes nobody's timing.
-7. If I changed a sheet that has a file, and the program ends with exit code 0, the file holds my sheet.
-8. A new drawing never takes the name of one that's on the sheet.
-9. No shot is longer than 86,400 frames.
-10. Sending a pose keeps the same holds and blanks, in the same order, on every layer. No pinned pose moves, and no cut outside the two anchors.
-11. On the layers that a send works on, holds that started together still do, and one that started before another still does. So after `T`, a shot without cycles needs exactly the same pictures.
-12. A send is refused for want of room only when no spacing would fit.
-13. After `i` or `d`, holds that started together, on any layers, still do.
-14. After `i`, a shot without cycles needs exactly the same pictures.
-15. When `i` has added a frame, `d` straight afterwards gives back exactly the sheet that I had.
-16. Apart from a terminal's own keys and replies, how fast my keys arrive never changes the sheet that I get.
-17. If I changed a sheet that has a file, then after quitting, Ctrl-C, SIGTERM, SIGHUP or closing the terminal, my last sheet is in its file or in a spare, so long as a spare can be written.
-18. A spare never replaces anything.
+2. No shot is longer than 86,400 frames.
+3. A pinned pose stays on its frame until I unpin it.
+4. No drawing is ever squeezed to no frames, even inside a cycle.
+5. A move that's refused changes nothing.
+6. A drawing is counted once, however often I reuse it, and so is a combined picture.
+7. A new drawing never takes the name of one that's on the sheet.
+8. Changing which layer is in front changes nobody's timing.
+9. Sending a pose keeps the same holds and blanks, in the same order, on every layer, and moves no cut outside the two anchors.
+10. A send is refused for want of room only when no spacing would fit.
+11. Holds that started together still do, on any layers after `i` or `d`, and on the layers that a send works on. On those, one that started before another still does after the send. So after `T` or `i`, a shot without cycles needs exactly the same pictures.
+12. When `i` has added a frame, `d` straight afterwards gives back exactly the sheet that I had.
+13. Apart from a terminal's own keys and replies, how fast my keys arrive never changes the sheet that I get.
+14. If I changed a sheet that has a file, then after quitting, Ctrl-C, SIGTERM, SIGHUP or closing the terminal, my last sheet is in its file or in a spare, so long as a spare can be written. Whenever the exit code is 0, it's in its file.
+15. A spare never replaces anything.
 
 ## Other rules
 - Shifting, stretching or shrinking reaches only the holds that touch the moved one. A neighbor with no frame to spare refuses the move, and isn't pushed along. To move a run of drawings together, mark it first.
