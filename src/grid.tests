@@ -1,18 +1,13 @@
 // How wide the lanes are on the screen, and what's shown of a long name.
-import extra/term_ui as ui
 import ./app { Command }
 import ./sample
 import ./sheet { Sheet }
-import ./view
+import ./typing { lines_after }
 
 // The lines of the screen from the layers' names down, after these keys. So frame 1 is at index 1,
 // until the sheet scrolls.
 fn rows_after(shot: Sheet, typed: Str, columns: Int) -> List<Text> {
-  var app = App.new(shot), session = ui.Session.new((columns, 12))
-  session.send_keys(typed)
-  screen =
-    session.render((edit provider) => with ui.View = edit provider { view.show(edit app, "") })
-  screen.text().lines()[2..].map(line => Text(line))
+  lines_after(shot, typed, columns, rows: 12)[2..]
 }
 
 fn studio_shot() -> Sheet {

@@ -1,26 +1,15 @@
-// Presses each key in README.md on the real view, and looks at what it did.
-import extra/term_ui as ui
-import ./app { App }
+// Presses each key in README.md on the real view, and looks at what it did. The cursor is first put
+// on frame 5 of the second layer.
 import ./sheet { Sheet }
 import ./strips { sheet_of, strips_of }
-import ./view
-
-// The cursor starts on frame 5 of the second layer.
-fn after_typing(opened: Sheet, typed: Str) -> App {
-  var app = App.new(opened), session = ui.Session.new((80, 24))
-  app.run(:step_layer(1))
-  app.run(:step(4))
-  session.send_keys(typed)
-  _ = session.render((edit provider) => with ui.View = edit provider { view.show(edit app, "") })
-  app
-}
+import ./typing { after }
 
 fn shot() -> Sheet { sheet_of(["f-------", "a-b--..c", "z-------"]) }
 
 fn cursor_after(typed: Str) -> (Int, Int) {
   var long = shot()
   long.set_length(60) catch _ { panic("a shot can always grow") }
-  app = after_typing(long, typed)
+  app = after(long, 5, "l{typed}")
   expect app.sheet == long
   (app.layer, app.frame)
 }
@@ -44,7 +33,7 @@ test cursor_after {
   "G\x1b[5~" => (1, 36)  // Page Up
 }
 
-fn lanes_after(typed: Str) -> Text { strips_of(after_typing(shot(), typed).sheet).join(" ") }
+fn lanes_after(typed: Str) -> Text { strips_of(after(shot(), 5, "l{typed}").sheet).join(" ") }
 
 test lanes_after {
   "n"         => "f------- a-b-b1..c z-------"
@@ -78,6 +67,6 @@ test lanes_after {
 }
 
 test "r renames the cursor's layer, which keeps that name through other changes" {
-  app = after_typing(shot(), "rBall\r+L9\r")
+  app = after(shot(), 5, "lrBall\r+L9\r")
   expect app.sheet.layers.map(layer => layer.name) == ["L1", "Ball", "L3"]
 }

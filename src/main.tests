@@ -7,6 +7,7 @@ import tasks
 import unix { FakeTerminal }
 import ./lane { max_cycle_depth }
 import ./strips { sheet_of, strips_of }
+import ./typing { sheet_after }
 
 with Env = FakeEnv { vars: Map(), arguments: ["shot.json"] },
   Fs, Disk = FakeDisk.new(),
@@ -301,22 +302,23 @@ test "a terminal that takes no output holds up no save, however the editor is le
   )
   sim.set_max_delay(0ms)  // The write's own time isn't part of the promise.
   run_as_written()
-  var app = App.new(sheet_of(["a-b-"])), session = ui.Session.new((80, 24)), at = 1s
-  Fs.files["shot.json"] = sheet_file.to_json(app.sheet).into_bytes()
+  opened = sheet_of(["a-b-"])
+  Fs.files["shot.json"] = sheet_file.to_json(opened).into_bytes()
 
   // Even the shortest run starts with a change.
+  var typed = "", at = 1s
   for (choice, pause) in [(u8(0), u8(0))] + strokes {
     key = "{Char("p+-Jnujk"[choice % 8])}"
     at += Duration.from_ms(Int(pause))
     Stdin.after(at, key)
-    session.send_keys(key)
+    typed.add(key)
   }
 
-  _ = session.render((edit provider) => with ui.View = edit provider { view.show(edit app, "") })
+  mine = sheet_after(opened, typed)
   if not last_key.is_empty() { Stdin.after(at, last_key) }
   if signal is some(kind) { Signals.after(at + 150ms, kind) }
 
-  output = FrozenOutput { freezes: Clock.monotonic() + 500ms, last_sheet: app.sheet }
+  output = FrozenOutput { freezes: Clock.monotonic() + 500ms, last_sheet: mine }
 
   // This runs in a task, since after a signal the program ends by `tasks.quit`.
   tasks.each_index(1, _ => {
@@ -326,10 +328,10 @@ test "a terminal that takes no output holds up no save, however the editor is le
         _ = tasks.sleep(500ms)
         if is_spoiled { Fs.write_file("shot.json", "\{}") }
         _ = tasks.sleep(at)
-        expect is_on_disk(app.sheet)
+        expect is_on_disk(mine)
       },
     )
   })
 
-  expect is_on_disk(app.sheet) and Signals.exit_signal == signal
+  expect is_on_disk(mine) and Signals.exit_signal == signal
 }

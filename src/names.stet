@@ -54,18 +54,3 @@ pub fn as_spelled(typed: Name, used: Set<Text>) -> Name {
 
   typed
 }
-
-test "a new drawing continues the series of the hold before it" {
-  var drawn_on = Lane.new(9)
-  used = Set.of([Text("A1"), "é1", "É2", "7"])
-  expect new_drawing(drawn_on, 1, used) == "B1"
-  drawn_on.expose(3, "é1")
-  drawn_on.expose(6, "7")
-  expect new_drawing(drawn_on, 1, used) == "é3" and new_drawing(drawn_on, 5, used) == "é3"
-  expect new_drawing(drawn_on, 6, used) == "8"
-}
-
-test "once every letter has a series, a blank lane shares the first" {
-  used = Set.of("ABCDEFGHIJKLMNOPQRSTUVWXYZ".char_list().map(letter => "{letter}1"))
-  expect new_drawing(Lane.new(9), 1, used) == "A2"
-}

@@ -1,15 +1,21 @@
-import extra/term_ui as ui
-import ./app { App }
-import ./view
+import ./typing { new_sheet, sheet_after }
 
-fn after_typing(typed: Str) -> Sheet {
-  var app = App.new(Sheet.new(48, "Layer 1")), session = ui.Session.new((80, 24))
-  session.send_keys(typed)
-  _ = session.render((edit provider) => with ui.View = edit provider { view.show(edit app, "") })
-  app.sheet
+test "a new drawing continues the series of the hold before it" {
+  var drawn_on = Lane.new(9)
+  used = Set.of([Text("A1"), "é1", "É2", "7"])
+  expect new_drawing(drawn_on, 1, used) == "B1"
+  drawn_on.expose(3, "é1")
+  drawn_on.expose(6, "7")
+  expect new_drawing(drawn_on, 1, used) == "é3" and new_drawing(drawn_on, 5, used) == "é3"
+  expect new_drawing(drawn_on, 6, used) == "8"
 }
 
-fn name_after(name: Str) -> Text { after_typing("\r{name}\rjjn").picture_at(3)[0] }
+test "once every letter has a series, a blank lane shares the first" {
+  used = Set.of("ABCDEFGHIJKLMNOPQRSTUVWXYZ".char_list().map(letter => "{letter}1"))
+  expect new_drawing(Lane.new(9), 1, used) == "A2"
+}
+
+fn name_after(name: Str) -> Text { sheet_after(new_sheet(), "\r{name}\rjjn").picture_at(3)[0] }
 
 test name_after {
   "B3"                    => "B4"
@@ -25,17 +31,17 @@ test name_after {
 }
 
 test "new drawings keep their zeros" {
-  shot = after_typing("\rwalk_01\rjjnjjn")
+  shot = sheet_after(new_sheet(), "\rwalk_01\rjjnjjn")
   expect shot.picture_at(3) == ["walk_02"] and shot.picture_at(5) == ["walk_03"]
 }
 
 test "a new drawing goes past the names on any layer, in any case, and fills a gap" {
-  shot = after_typing("\ra4\ra\rA1\rjj\rA3\rjjnkkkn")
+  shot = sheet_after(new_sheet(), "\ra4\ra\rA1\rjj\rA3\rjjnkkkn")
   expect shot.picture_at(5) == ["A5", "a4"] and shot.picture_at(2) == ["A2", "a4"]
 }
 
 test "a new drawing goes past the drawings of a cycle" {
-  expect after_typing("njjnjjnjvgc{"j".repeat(12)}n").picture_at(13) == ["A4"]
+  expect sheet_after(new_sheet(), "njjnjjnjvgc{"j".repeat(12)}n").picture_at(13) == ["A4"]
 }
 
 // Three spellings of one series, with numbers on both sides of 10 and of 100.

@@ -1,27 +1,9 @@
 // Adds frames and takes them out by typing on the real view.
-import extra/term_ui as ui
 import ./app { App }
-import ./lane { Frames }
 import ./sample
 import ./sheet { Sheet }
 import ./strips { sheet_of, strips_of }
-import ./view
-
-// The cursor starts on this frame of the front layer.
-fn after(opened: Sheet, frame: Frames, typed: Str) -> App {
-  var app = App.new(opened), session = ui.Session.new((80, 8))
-  app.run(:step(frame - 1))
-  session.send_keys(typed)
-  _ = session.render((edit provider) => with ui.View = edit provider { view.show(edit app, "") })
-  app
-}
-
-// Returns why these keys were refused, having checked that they changed nothing.
-fn refusal(opened: Sheet, frame: Frames, typed: Str) -> Text? {
-  app = after(opened, frame, typed)
-  expect app.sheet == opened and not app.has_been_edited()
-  app.refusal
-}
+import ./typing { after, refusal }
 
 // Each layer's holds, with their first and last frames.
 fn timing(app: App) -> List<Text> {

@@ -1,29 +1,11 @@
 // Sends poses by typing on the real view.
-import extra/term_ui as ui
 import ./app { App }
-import ./lane { Frames }
 import ./sheet { Sheet }
 import ./strips { sheet_of, strips_of }
-import ./view
-
-// The cursor starts on this frame of the front layer.
-fn after(opened: Sheet, frame: Frames, typed: Str) -> App {
-  var app = App.new(opened), session = ui.Session.new((80, 8))
-  app.run(:step(frame - 1))
-  session.send_keys(typed)
-  _ = session.render((edit provider) => with ui.View = edit provider { view.show(edit app, "") })
-  app
-}
+import ./typing { after, refusal }
 
 fn starts(app: App, layer: Size) -> List<Int> {
   app.sheet.layers[layer].lane.holds.map(hold => Int(hold.start))
-}
-
-// Returns why these keys were refused, having checked that they changed nothing.
-fn refusal(opened: Sheet, frame: Frames, typed: Str) -> Text? {
-  app = after(opened, frame, typed)
-  expect app.sheet == opened and not app.has_been_edited() and app.question is none
-  app.refusal
 }
 
 fn room(frames: Str) -> Text {

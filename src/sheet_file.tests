@@ -1,12 +1,10 @@
 // Runs the real program on a simulated machine, beside other copies of itself and among faults.
 import sim
 import tasks
-import extra/term_ui as ui
 import server/scenarios { HostProcess, becomes_true, read_file, start_command }
-import ./app { App }
 import ./main as program
 import ./strips { sheet_of }
-import ./view
+import ./typing { new_sheet, sheet_after }
 
 fn shows(editor: HostProcess, text: Str) -> Bool {
   becomes_true(5s, () => editor.terminal_output().contains(text))
@@ -140,14 +138,6 @@ fn depart(editor: HostProcess, departure: Departure) {
   }
 }
 
-// The sheet that these keys make, with no file and no timers.
-fn after_typing(opened: Sheet, typed: Str) -> Sheet {
-  var app = App.new(opened), session = ui.Session.new((80, 24))
-  session.send_keys(typed)
-  _ = session.render((edit provider) => with ui.View = edit provider { view.show(edit app, "") })
-  app.sheet
-}
-
 // Some of these leave a question or the list of keys open.
 const editing_keys = "+-JKnxpuUjk?r\r"
 
@@ -171,7 +161,7 @@ test "however the editor is left, the file has every change" (strokes: List<(u8,
 
     depart(editor, departure)
     _ = tasks.sleep(250ms)
-    expect read_file("shot.json") == to_json(after_typing(opened, typed))
+    expect read_file("shot.json") == to_json(sheet_after(opened, typed))
   })
 }
 
@@ -192,7 +182,7 @@ test "quitting makes a spare of a saved sheet whose file has since been replaced
 
     editor.type_text("q")
     expect editor.wait_for_exit(5s) == 1 and read_file("shot.json") == left
-    expect read_file("shot.json.unsaved") == to_json(after_typing(Sheet.new(48, "Layer 1"), "n"))
+    expect read_file("shot.json.unsaved") == to_json(sheet_after(new_sheet(), "n"))
     why = if left is none { "deleted" } else { "changed" }
     expect editor.terminal_output().contains("something else has {why} the file")
   })
@@ -270,7 +260,7 @@ test "however the editor ends, a changed sheet is in its file, or else in the fi
   is_taken: [Bool; 2],
 ) with scenarios {
   scenarios.run(program.main, autostart: false, () => {
-    opened = if is_new { Sheet.new(48, "Layer 1") } else { sheet_of(["a-b-"]) }
+    opened = if is_new { new_sheet() } else { sheet_of(["a-b-"]) }
     if not is_new { scenarios.write_file("shot.json", to_json(opened)) }
     for index in 0..is_taken.size {
       if is_taken[index] { scenarios.write_file(spare_names[index], "earlier") }
@@ -284,7 +274,7 @@ test "however the editor ends, a changed sheet is in its file, or else in the fi
     for incident in incidents {
       editor.type_text(key_for(incident))
       typed.add(key_for(incident))
-      if after_typing(opened, typed) != opened { has_changed = true }
+      if sheet_after(opened, typed) != opened { has_changed = true }
       disturb_file(incident)
       if incident is :spoil | :swap_sheet | :reformat | :delete { is_disturbed = true }
       _ = tasks.sleep(if incident is :pause { 1s } else { 30ms })
@@ -294,7 +284,7 @@ test "however the editor ends, a changed sheet is in its file, or else in the fi
     found = read_file("shot.json")
     leave(editor, exit)
     code = editor.wait_for_exit(5s)
-    mine = after_typing(opened, typed)
+    mine = sheet_after(opened, typed)
     is_unsaved = has_changed and sheet_in_file() != mine
     expect code == exit_code(exit, is_unsaved)
     if is_unsaved or not has_changed { expect read_file("shot.json") == found }
@@ -319,9 +309,7 @@ test "editors that end together each get a spare of their own" with scenarios {
     for editor in editors { expect editor.wait_for_exit(5s) == 1 }
 
     spares = spare_names.filter_map(name => read_file(name))
-    for keys in typed {
-      expect spares.has(to_json(after_typing(Sheet.new(48, "Layer 1"), keys)))
-    }
+    for keys in typed { expect spares.has(to_json(sheet_after(new_sheet(), keys))) }
   })
 }
 
@@ -341,7 +329,7 @@ test "a signal doesn't end the editor before its last save, however slow that is
     leave(editor, exit)
 
     expect editor.wait_for_exit(1h) == exit_code(exit, is_spoiled)
-    mine = to_json(after_typing(Sheet.new(48, "Layer 1"), "n"))
+    mine = to_json(sheet_after(new_sheet(), "n"))
     expect read_file("shot.json") == mine or read_file("shot.json.unsaved") == mine
   })
 }

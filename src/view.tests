@@ -1,18 +1,15 @@
-// A Session runs the view with no terminal.
+// What the screen shows after some keys.
 import ./lane { Move, max_cycle_depth }
 import ./printout
 import ./sample
 import ./sheet { Sheet }
 import ./tally { Tally }
+import ./typing { Desk, lines_after, new_sheet }
 
 // Returns the screen's lines after these keys are typed on a blank shot, with single spaces between
 // their words.
 fn screen_after(typed: Str, rows: Int = 12) -> List<Text> {
-  var app = App.new(Sheet.new(48, "Layer 1")), session = ui.Session.new((80, rows))
-  session.send_keys(typed)
-  frame =
-    session.render((edit provider) => with ui.View = edit provider { show(edit app, "shot.json") })
-  frame.text().lines().map(line => line.words().list().join(" "))
+  lines_after(new_sheet(), typed, rows: rows).map(line => line.words().list().join(" "))
 }
 
 // Whether each of these begins a line of the screen, one below another.
@@ -108,9 +105,8 @@ test "the screen and the printout say which drawing is up in every frame, howeve
 
   expected = List.filled_by(12, at => shot.picture_at(at + 1).first().map(name => Text(name)))
 
-  var app = App.new(shot), session = ui.Session.new((80, 24))
-  screen = session.render((edit provider) => with ui.View = edit provider { show(edit app, "") })
-  expect read_lane(screen.text().lines()[3..15]) == expected
+  var desk = Desk.new(shot)
+  expect read_lane(desk.press("").lines()[3..15]) == expected
 
   var printed = ""
   printout.write(shot, line => printed.add("{line}\n"))
@@ -177,14 +173,14 @@ const every_key = "hjkl[]gGnxKJ-+fpvcC<>arDLtTiduU?\r\x1b123"
 
 test "any keys on a screen of any size can be undone" (choices: List<u8>, columns: u8, rows: u8) {
   set_time_limit(120s)
-  var app = App.new(sample.bouncing_ball()), session = ui.Session.new((Int(columns), Int(rows)))
+  var desk = Desk.new(sample.bouncing_ball(), columns, rows)
   for choice in choices {
-    session.send_keys("{Char(every_key[choice % every_key.size])}")
-    _ = session.render((edit provider) => with ui.View = edit provider { show(edit app, "") })
+    _ = desk.press("{Char(every_key[choice % every_key.size])}")
+    app = desk.app
     expect app.frame <= app.sheet.length and app.layer < app.sheet.layers.size
     expect app.tally.value == Tally.new(app.sheet)
   }
 
-  for _ in choices { app.run(:undo) }
-  expect app.sheet == sample.bouncing_ball()
+  for _ in choices { desk.app.run(:undo) }
+  expect desk.app.sheet == sample.bouncing_ball()
 }
