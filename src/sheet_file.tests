@@ -1,20 +1,19 @@
 // Runs the real program on a simulated machine, beside other copies of itself and among faults.
 import sim
 import tasks
-import server/scenarios { HostProcess, becomes_true, read_file, start_command }
-import ./main as program
+import server/scenarios { becomes_true, read_file }
+import ./machine {
+  Departure, depart, editing, old_sheet, on_machine, open_editor, shows, start_editor,
+}
 import ./strips { sheet_of }
 import ./typing { new_sheet, sheet_after }
 
-fn shows(editor: HostProcess, text: Str) -> Bool {
-  becomes_true(5s, () => editor.terminal_output().contains(text))
-}
+with scenarios
 
-test "of two editors on one file, the second to save doesn't erase the first's work"
-    with scenarios {
-  scenarios.run(program.main, autostart: false, () => {
-    first = start_command("shot.json", has_terminal: true)
-    second = start_command("shot.json", has_terminal: true)
+test "of two editors on one file, the second to save doesn't erase the first's work" {
+  on_machine(none, () => {
+    first = start_editor()
+    second = start_editor()
     expect shows(first, "Frame") and shows(second, "Frame")
 
     first.type_text("L2\r\ra\rq")
@@ -26,13 +25,11 @@ test "of two editors on one file, the second to save doesn't erase the first's w
   })
 }
 
-test "a crash or a failing disk leaves a whole sheet, from before a change or after it"
-    with scenarios {
-  scenarios.run(program.main, autostart: false, () => {
-    scenarios.write_file("shot.json", to_json(sheet_of(["a-b-"])))
+test "a crash or a failing disk leaves a whole sheet, from before a change or after it" {
+  on_machine(old_sheet(), () => {
     var code: Int? = none
     simulate(() => {
-      editor = start_command("shot.json", has_terminal: true)
+      editor = start_editor()
       _ = shows(editor, "Frame")
       editor.type_text("+")
       _ = tasks.sleep(1s)
@@ -41,17 +38,15 @@ test "a crash or a failing disk leaves a whole sheet, from before a change or af
     })
 
     saved = json.decode_saved<Sheet>(read_file("shot.json") else panic("the file is gone"))
-    expect saved == sheet_of(["a--b"]) or (code != 0 and saved == sheet_of(["a-b-"]))
+    expect saved == sheet_of(["a--b"]) or (code != 0 and saved == old_sheet())
   })
 }
 
-test "a change that's undone isn't left in the file, even if its save seemed to fail"
-    with scenarios {
-  scenarios.run(program.main, autostart: false, () => {
-    scenarios.write_file("shot.json", to_json(sheet_of(["a-b-"])))
+test "a change that's undone isn't left in the file, even if its save seemed to fail" {
+  on_machine(old_sheet(), () => {
     var code: Int? = none
     simulate(() => {
-      editor = start_command("shot.json", has_terminal: true)
+      editor = start_editor()
       _ = shows(editor, "Frame")
       for key in ["+", "u", "q"] {
         editor.type_text(key)
@@ -62,17 +57,15 @@ test "a change that's undone isn't left in the file, even if its save seemed to 
     })
 
     saved = json.decode_saved<Sheet>(read_file("shot.json") else panic("the file is gone"))
-    expect saved == sheet_of(["a-b-"]) or (code != 0 and saved == sheet_of(["a--b"]))
+    expect saved == old_sheet() or (code != 0 and saved == sheet_of(["a--b"]))
   })
 }
 
-test "saving carries on after a save that replaced the file and then failed" with scenarios {
+test "saving carries on after a save that replaced the file and then failed" {
   (key, strip) = each(("j", "a--b"), ("u", "a-b-"), ("p", "A--b"))
-  scenarios.run(program.main, autostart: false, () => {
-    scenarios.write_file("shot.json", to_json(sheet_of(["a-b-"])))
+  on_machine(old_sheet(), () => {
     simulate(replay: "error(Disk.close, 1, failed(other))", () => {
-      editor = start_command("shot.json", has_terminal: true)
-      expect shows(editor, "Frame")
+      editor = open_editor()
       editor.type_text("+")
       expect shows(editor, "Not saved")
       editor.type_text("{key}q")
@@ -83,11 +76,8 @@ test "saving carries on after a save that replaced the file and then failed" wit
   })
 }
 
-test "a change is saved within a quarter of a second, even while keys keep coming" with scenarios {
-  scenarios.run(program.main, autostart: false, () => {
-    scenarios.write_file("shot.json", to_json(sheet_of(["a-b-"])))
-    editor = start_command("shot.json", has_terminal: true)
-    expect shows(editor, "Frame")
+test "a change is saved within a quarter of a second, even while keys keep coming" {
+  editing(old_sheet(), editor => {
     editor.type_text("+")
     for key in "jkjkj".chars {
       _ = tasks.sleep(50ms)
@@ -98,12 +88,9 @@ test "a change is saved within a quarter of a second, even while keys keep comin
   })
 }
 
-test "a file that something else has changed is left alone, and the screen says so" with scenarios {
+test "a file that something else has changed is left alone, and the screen says so" {
   keys = each("q", "uq")
-  scenarios.run(program.main, autostart: false, () => {
-    scenarios.write_file("shot.json", to_json(sheet_of(["a-b-"])))
-    editor = start_command("shot.json", has_terminal: true)
-    expect shows(editor, "Frame")
+  editing(old_sheet(), editor => {
     scenarios.write_file("shot.json", to_json(sheet_of(["z---"])))
     editor.type_text("+")
     expect shows(editor, "Not saved")
@@ -115,41 +102,20 @@ test "a file that something else has changed is left alone, and the screen says 
   })
 }
 
-test "a change is saved before Ctrl-Z suspends the editor" with scenarios {
-  scenarios.run(program.main, autostart: false, () => {
-    scenarios.write_file("shot.json", to_json(sheet_of(["a-b-"])))
-    editor = start_command("shot.json", has_terminal: true)
-    expect shows(editor, "Frame")
+test "a change is saved before Ctrl-Z suspends the editor" {
+  editing(old_sheet(), editor => {
     editor.type_text("+\x1a")
     _ = tasks.sleep(1s)
     expect read_file("shot.json") == to_json(sheet_of(["a--b"]))
   })
 }
 
-type Departure = walk_away | suspend | interrupt | terminate | hang_up
-
-fn depart(editor: HostProcess, departure: Departure) {
-  match departure {
-    :walk_away => {}
-    :suspend => editor.type_text("\x1a")
-    :interrupt => editor.type_text("\x03")
-    :terminate => editor.signal(:term)
-    :hang_up => editor.signal(:hup)
-  }
-}
-
 // Some of these leave a question or the list of keys open.
 const editing_keys = "+-JKnxpuUjk?r\r"
 
-test "however the editor is left, the file has every change" (strokes: List<(u8, u8)>)
-    with scenarios {
+test "however the editor is left, the file has every change" (strokes: List<(u8, u8)>) {
   departure = each(Departure.all)
-  scenarios.run(program.main, autostart: false, () => {
-    opened = sheet_of(["a-b-"])
-    scenarios.write_file("shot.json", to_json(opened))
-    editor = start_command("shot.json", has_terminal: true)
-    expect shows(editor, "Frame")
-
+  editing(old_sheet(), editor => {
     // Even the shortest run starts with a change. Each key has time to be read before a signal.
     var typed = ""
     for (choice, pause) in [(u8(0), u8(0))] + strokes {
@@ -161,16 +127,13 @@ test "however the editor is left, the file has every change" (strokes: List<(u8,
 
     depart(editor, departure)
     _ = tasks.sleep(250ms)
-    expect read_file("shot.json") == to_json(sheet_after(opened, typed))
+    expect read_file("shot.json") == to_json(sheet_after(old_sheet(), typed))
   })
 }
 
-test "quitting makes a spare of a saved sheet whose file has since been replaced or deleted"
-    with scenarios {
+test "quitting makes a spare of a saved sheet whose file has since been replaced or deleted" {
   left: Text? = each(some(Text("\{}")), none)
-  scenarios.run(program.main, autostart: false, () => {
-    editor = start_command("shot.json", has_terminal: true)
-    expect shows(editor, "Frame")
+  editing(none, editor => {
     editor.type_text("n")
     expect becomes_true(1s, () => read_file("shot.json") is not none)
     _ = tasks.sleep(1s)
@@ -188,11 +151,8 @@ test "quitting makes a spare of a saved sheet whose file has since been replaced
   })
 }
 
-test "after only looking, quitting is quiet even if the file is gone" with scenarios {
-  scenarios.run(program.main, autostart: false, () => {
-    scenarios.write_file("shot.json", to_json(sheet_of(["a-b-"])))
-    editor = start_command("shot.json", has_terminal: true)
-    expect shows(editor, "Frame")
+test "after only looking, quitting is quiet even if the file is gone" {
+  editing(old_sheet(), editor => {
     editor.type_text("jj")
     scenarios.remove_file("shot.json")
     editor.type_text("q")
@@ -230,25 +190,14 @@ fn disturb_file(incident: Incident) {
   }
 }
 
-type Exit = quit | print | interrupt | terminate | hang_up | end_of_input
+type FinalDeparture = Departure where it is not :walk_away | :suspend
 
-fn leave(editor: HostProcess, exit: Exit) {
-  match exit {
-    :quit => editor.type_text("q")
-    :print => editor.type_text("P")
-    :interrupt => editor.type_text("\x03")
-    :terminate => editor.signal(:term)
-    :hang_up => editor.signal(:hup)
-    :end_of_input => editor.close_input()
-  }
-}
-
-table exit_code(exit: Exit, is_unsaved: Bool) -> Int {
+table exit_code(departure: FinalDeparture, is_unsaved: Bool) -> Int {
   :terminate                  | _     => 143
   :hang_up                    | _     => 129
   _                           | true  => 1
   :interrupt or :end_of_input | false => 130
-  :quit or :print             | false => 0
+  _                           | false => 0
 }
 
 const spare_names = ["shot.json.unsaved", "shot.json.unsaved-2", "shot.json.unsaved-3"]
@@ -256,18 +205,16 @@ const spare_names = ["shot.json.unsaved", "shot.json.unsaved-2", "shot.json.unsa
 test "however the editor ends, a changed sheet is in its file, or else in the first free spare" (
   incidents: Incidents,
   is_new: Bool,
-  exit: Exit,
+  departure: FinalDeparture,
   is_taken: [Bool; 2],
-) with scenarios {
-  scenarios.run(program.main, autostart: false, () => {
-    opened = if is_new { new_sheet() } else { sheet_of(["a-b-"]) }
-    if not is_new { scenarios.write_file("shot.json", to_json(opened)) }
+) {
+  opened = if is_new { new_sheet() } else { old_sheet() }
+  on_machine(if is_new { none } else { opened }, () => {
     for index in 0..is_taken.size {
       if is_taken[index] { scenarios.write_file(spare_names[index], "earlier") }
     }
 
-    editor = start_command("shot.json", has_terminal: true)
-    expect shows(editor, "Frame")
+    editor = open_editor()
 
     var spares = spare_names.map(name => read_file(name))
     var typed = "", has_changed = false, is_disturbed = false
@@ -282,11 +229,11 @@ test "however the editor ends, a changed sheet is in its file, or else in the fi
 
     expect spare_names.map(name => read_file(name)) == spares
     found = read_file("shot.json")
-    leave(editor, exit)
+    depart(editor, departure)
     code = editor.wait_for_exit(5s)
     mine = sheet_after(opened, typed)
     is_unsaved = has_changed and sheet_in_file() != mine
-    expect code == exit_code(exit, is_unsaved)
+    expect code == exit_code(departure, is_unsaved)
     if is_unsaved or not has_changed { expect read_file("shot.json") == found }
 
     free = is_taken.find(false) else is_taken.size
@@ -298,9 +245,9 @@ test "however the editor ends, a changed sheet is in its file, or else in the fi
   })
 }
 
-test "editors that end together each get a spare of their own" with scenarios {
-  scenarios.run(program.main, autostart: false, () => {
-    editors = spare_names.map(_ => start_command("shot.json", has_terminal: true))
+test "editors that end together each get a spare of their own" {
+  on_machine(none, () => {
+    editors = spare_names.map(_ => start_editor())
     for editor in editors { expect shows(editor, "Frame") }
     scenarios.write_file("shot.json", "\{}")
 
@@ -317,18 +264,16 @@ test "a signal doesn't end the editor before its last save, however slow that is
   sync_seconds: u8,
   is_spoiled: Bool,
   has_quit: Bool,
-) with scenarios {
-  exit = each(Exit.terminate, :hang_up)
-  scenarios.run(program.main, autostart: false, () => {
-    editor = start_command("shot.json", has_terminal: true)
-    expect shows(editor, "Frame")
+) {
+  departure = each(Departure.terminate, :hang_up)
+  editing(none, editor => {
     if is_spoiled { disturb_file(:spoil) }
     scenarios.set_disk_fault(:slow(1s * Int(sync_seconds) + 1s))
     editor.type_text(if has_quit { "nq" } else { "n" })
     _ = tasks.sleep(100ms)
-    leave(editor, exit)
+    depart(editor, departure)
 
-    expect editor.wait_for_exit(1h) == exit_code(exit, is_spoiled)
+    expect editor.wait_for_exit(1h) == exit_code(departure, is_spoiled)
     mine = to_json(sheet_after(new_sheet(), "n"))
     expect read_file("shot.json") == mine or read_file("shot.json.unsaved") == mine
   })
