@@ -1,7 +1,6 @@
 """Helps scripts to drive the built program, $PROGRAM, on a terminal of its own."""
 import contextlib
 import fcntl
-import json
 import os
 import pty
 import select
@@ -13,13 +12,9 @@ import time
 PROGRAM = os.environ["PROGRAM"]
 
 
-def holds(path):
-    """Gives the front layer's drawings, each with its first and last frame, or None if there's no file."""
-    if not os.path.exists(path):
-        return None
-    with open(path) as file:
-        found = json.load(file)["layers"][0]["lane"]["holds"]
-    return [(hold["content"]["drawing"], hold["start"], hold["start"] + hold["frames"] - 1) for hold in found]
+def printout(path):
+    """Gives the lines that --print writes."""
+    return subprocess.check_output([PROGRAM, "--print", path], encoding="utf-8").splitlines()
 
 
 class Editor(contextlib.AbstractContextManager):
@@ -62,14 +57,27 @@ class Editor(contextlib.AbstractContextManager):
         self.output += os.read(self.keyboard, 65536)
         return True
 
-    def wait_until(self, is_done, seconds=60):
+    def wait_until(self, look, seconds=60):
+        """Reads the output until `look` gives something true, and returns that."""
         deadline = time.monotonic() + seconds
-        while not is_done():
-            assert time.monotonic() < deadline, f"not done in {seconds} s, after {self.output[-200:]}"
+        while not (found := look()):
+            assert time.monotonic() < deadline, f"not done in {seconds} s, after {self.output[-500:]}"
             self.read()
+        return found
 
-    def exit_code(self):
-        self.wait_until(lambda: self.process.poll() is not None)
+    def seconds_to_show(self, keys, *words):
+        """Types the keys, and waits for all the words to be newly drawn."""
+        started, seen = time.monotonic(), len(self.output)
+        self.type(keys)
+        self.wait_until(lambda: all(word.encode() in self.output[seen:] for word in words), seconds=30)
+        return time.monotonic() - started
+
+    def page_down(self, frames):
+        """Moves by whole seconds. Use it before any change, since the refusal of u says when it's done."""
+        self.seconds_to_show("\x1b[6~" * (frames // 24) + "u", "undo.")
+
+    def exit_code(self, seconds=60):
+        self.wait_until(lambda: self.process.poll() is not None, seconds)
         while self.read():
             pass
         return self.process.returncode

@@ -7,7 +7,8 @@ import time
 from pathlib import Path
 from signal import SIGHUP, SIGTERM
 
-from editor import Editor, holds
+from editor import Editor
+from shots import holds
 
 MINE = [("A1", 1, 2), ("A2", 3, 48)]
 

@@ -1,26 +1,25 @@
 #!/usr/bin/env python3
 """Sends a pose on twenty layers with the built program, $PROGRAM, in shots of ten minutes and an hour."""
-import json
-import os
-
-from twenty_layers import editing_the_middle, seconds_to_show, totals, write_shot
+from editor import Editor, printout
+from shots import lanes, shot_on_twos, write_shot
 
 
 def send_middle_pose(frames, earliest, latest):
     """Returns how long the slower of a refusal and a send took."""
-    write_shot(frames)
-    needed = totals()
+    write_shot("shot.json", shot_on_twos(frames, layers=20))
+    needed = printout("shot.json")[0]
     sent_to = frames // 2 + 1001
-    with editing_the_middle(frames) as keyboard:
-        seconds_to_show(keyboard, "T", "frame:")
-        refusing = seconds_to_show(keyboard, "2\r", earliest, latest)
-        sending = seconds_to_show(keyboard, "T+1000\rT", "frame:")
-        os.write(keyboard, b"\r")
+    with Editor("shot.json") as editor:
+        editor.page_down(frames // 2)
+        editor.seconds_to_show("T", "frame:")
+        refusing = editor.seconds_to_show("2\r", earliest, latest)
+        sending = editor.seconds_to_show("T+1000\rT", "frame:")
+        editor.type("\rq")
+        assert editor.exit_code() == 0
 
-    with open("shot.json") as file:
-        for layer in json.load(file)["layers"]:
-            assert layer["lane"]["holds"][frames // 4]["start"] == sent_to
-    assert totals() == needed
+    for holds in lanes("shot.json"):
+        assert holds[frames // 4]["start"] == sent_to
+    assert printout("shot.json")[0] == needed
     print(f"{frames} frames: refused in {refusing:.2f} s, sent in {sending:.2f} s")
     return max(refusing, sending)
 

@@ -5,11 +5,11 @@ from pathlib import Path
 from signal import SIGTERM
 
 from editor import Editor
-from twenty_layers import write_shot
+from shots import count_pins, shot_on_twos, write_shot
 
 CHANGES = 24
 
-write_shot(86_400)
+write_shot("shot.json", shot_on_twos(86_400, layers=20))
 with Editor("shot.json") as editor:
     Path("shot.json").write_text("{}")
     editor.type("p]" * CHANGES)
@@ -17,4 +17,4 @@ with Editor("shot.json") as editor:
     editor.process.send_signal(SIGTERM)
     assert editor.exit_code() == -SIGTERM
 
-assert Path("shot.json.unsaved").read_bytes().count(b'"is_pinned": true') == CHANGES
+assert count_pins("shot.json.unsaved") == CHANGES

@@ -3,12 +3,12 @@
 import contextlib
 import os
 import shutil
-import subprocess
 import tempfile
 from pathlib import Path
 from signal import SIGHUP, SIGTERM
 
-from editor import PROGRAM, Editor, holds
+from editor import PROGRAM, Editor, printout
+from shots import holds
 
 MINE = [("A1", 1, 2), ("A2", 3, 48)]
 
@@ -45,7 +45,7 @@ for depart, code in DEPARTURES:
         assert editor.exit_code() == code
     spare = folder / "shot.json.unsaved"
     assert holds(spare) == MINE and spare.stat().st_mode & 0o777 == 0o600
-    assert b"Drawings: A1, A2" in subprocess.check_output([PROGRAM, "--print", spare])
+    assert "Drawings: A1, A2" in printout(spare)
     assert sorted(os.listdir(folder)) == ["shot.json", "shot.json.unsaved"]
     assert (folder / "shot.json").read_text() == "{}" and b'"layers"' not in editor.output
     assert bytes(spare) in editor.output or depart is Editor.close_terminal

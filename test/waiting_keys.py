@@ -1,22 +1,18 @@
 #!/usr/bin/env python3
 """Types behind slow changes in the built program, $PROGRAM, on an hour of twenty layers."""
-import json
 import time
 
-from editor import Editor, holds
-from twenty_layers import write_shot
+from editor import Editor
+from shots import holds, shot_on_twos, write_shot
 
 FRAMES = 86_400
 
-write_shot(FRAMES)
-with open("shot.json") as file:
-    shot = json.load(file)
+shot = shot_on_twos(FRAMES, layers=20)
 shot["layers"][0]["lane"]["holds"] = [
     {"start": start, "frames": frames, "content": {"drawing": name}}
     for name, start, frames in [("A1", 1, 2), ("A2", 3, 2), ("A3", 5, 2), ("A4", 7, FRAMES - 6)]
 ]
-with open("shot.json", "w") as file:
-    file.write(json.dumps(shot))
+write_shot("shot.json", shot)
 
 with Editor("shot.json") as editor:
     editor.type("jjjjjjv")
