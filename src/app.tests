@@ -1,4 +1,5 @@
 import ./strips { sheet_of, strip_of, strips_of }
+import ./typing { new_sheet }
 
 fn after(strip: Str, commands: [Command]) -> App {
   var app = App.new(sheet_of([strip]))
@@ -40,7 +41,7 @@ test "a shot can last an hour, and a longer one is refused with nothing to undo"
 
 // A1 is on 1 to 2, and A2 on 3 to 48.
 fn two_drawings() -> App {
-  var app = App.new(Sheet.new(48, "Layer 1"))
+  var app = App.new(new_sheet())
   for command in [Command.new_drawing, :step(2), :new_drawing] { app.run(command) }
   App.new(app.sheet)
 }
@@ -93,6 +94,14 @@ test "however a length is written, it's allowed or refused as the plain number i
 
   (now, plain) = (with_length(was, answer), with_length(was, "{length}"))
   expect now.refusal == plain.refusal and now.sheet == plain.sheet
+}
+
+test "a length that's allowed ends the mark, even if it's the same, and any other answer keeps it" {
+  (answer, length, keeps_mark) =
+    each(("", 48, true), ("1,44", 48, true), ("+0", 48, false), ("060", 60, false))
+  app = typing.after(new_sheet(), 1, "nvjL{answer}\rc")
+  expect app.sheet.length == length and (app.lane().holds[0].content is :cycle(_)) == keeps_mark
+  if not keeps_mark { expect app.refusal?.starts_with("Press v") == true }
 }
 
 test "a new layer goes in front of the cursor's, and the cursor follows a restacked one" {

@@ -2,7 +2,7 @@
 // on frame 5 of the second layer.
 import ./sheet { Sheet }
 import ./strips { sheet_of, strips_of }
-import ./typing { after }
+import ./typing { after, new_sheet, sheet_after }
 
 fn shot() -> Sheet { sheet_of(["f-------", "a-b--..c", "z-------"]) }
 
@@ -69,4 +69,10 @@ test lanes_after {
 test "r renames the cursor's layer, which keeps that name through other changes" {
   app = after(shot(), 5, "lrBall\r+L9\r")
   expect app.sheet.layers.map(layer => layer.name) == ["L1", "Ball", "L3"]
+}
+
+test "- doesn't take back +, nor K J, once the first key has made two holds touch" {
+  apart = sheet_after(new_sheet(), "njjxjng")
+  expect strips_of(apart) == ["A1-.A2{"-".repeat(44)}"]
+  expect strips_of(sheet_after(apart, each("+-", "JK"))) == ["A1-A2{"-".repeat(45)}"]
 }

@@ -203,6 +203,13 @@ test "--print needs no terminal, but does need the file" {
   expect main() == 0 and Stdout.out.starts_with("4 frames · 1 drawing · 1 picture\n")
 }
 
+test "--print with no file prints the sample" {
+  run_as_written()
+  Env.arguments = ["--print"]
+  expect main() == 0 and Fs.files.is_empty()
+  expect Stdout.out.starts_with("48 frames · 10 drawings · 12 pictures\n")
+}
+
 test "with no file, the sample opens, and nothing is saved" {
   Env.arguments = []
   expect run_typing("nq") == 0 and Fs.files.is_empty()

@@ -44,6 +44,11 @@ test "a new drawing goes past the drawings of a cycle" {
   expect sheet_after(new_sheet(), "njjnjjnjvgc{"j".repeat(12)}n").picture_at(13) == ["A4"]
 }
 
+test "a new layer has the first number that's free, in any case" {
+  shot = sheet_after(new_sheet(), "rlayer 2\raa")
+  expect shot.layers.map(layer => layer.name) == ["Layer 3", "Layer 1", "layer 2"]
+}
+
 // Three spellings of one series, with numbers on both sides of 10 and of 100.
 table Series | text: Str {
   lower      | "é2_"

@@ -119,6 +119,17 @@ test "the totals and each frame's picture follow every change" {
   expect shows("najnjx", ["1 × A1 1 new", "2 B1 │ 2 new", "3 × │ 1"])
 }
 
+test "i or T can put a cycle out of step, which changes the totals with no warning" {
+  (keys, totals) = each(
+    ("", "4 frames · 4 drawings · 2 pictures"),
+    ("gi", "5 frames · 4 drawings · 4 pictures"),
+    ("T+1\r", "4 frames · 4 drawings · 3 pictures"),
+  )
+
+  typed = "L4\rnjjnjvgcanjjn{keys}"
+  expect shows(typed, [totals]) and shows(typed, ["? keys"])
+}
+
 test "the hold and the picture under the cursor are described" {
   expect shows("najnp", ["Layer 2: B1 for 47 frames from 2, pinned B1 over A1"])
   expect shows("njnvkc", ["Layer 1: a cycle of 2 frames, for 48 frames from 1 A1"])

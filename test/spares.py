@@ -8,7 +8,7 @@ from pathlib import Path
 from signal import SIGHUP, SIGTERM
 
 from editor import PROGRAM, Editor, printout
-from shots import holds
+from shots import holds, lanes, write_shot
 
 MINE = [("A1", 1, 2), ("A2", 3, 48)]
 
@@ -68,6 +68,34 @@ with unsaved_session(spoil=lambda path: shutil.rmtree(path.parent)) as (editor, 
     editor.type("q")
     assert editor.exit_code() == 1
 assert b'"drawing": "A2"' in editor.output and not folder.exists()
+
+# P prints nothing if the sheet went in a spare. The spare can be edited, and stays private.
+with unsaved_session() as (editor, folder):
+    editor.type("P")
+    assert editor.exit_code() == 1
+spare = folder / "shot.json.unsaved"
+assert holds(spare) == MINE and bytes(spare) in editor.output and b"Drawings:" not in editor.output
+with Editor(spare) as editor:
+    editor.type("pq")
+    assert editor.exit_code() == 0
+assert lanes(spare)[0][0]["is_pinned"] and spare.stat().st_mode & 0o777 == 0o600
+assert sorted(os.listdir(folder)) == ["shot.json", "shot.json.unsaved"]
+
+# A sheet is saved through a link, but its spare goes beside the link.
+folder = Path(tempfile.mkdtemp(dir=".."))
+link, real = folder / "shot.json", folder / "real/a.json"
+real.parent.mkdir()
+write_shot(real, {"length": 48, "layers": [{"name": "Layer 1", "lane": {"length": 48, "holds": []}}]})
+link.symlink_to("real/a.json")
+with Editor(link) as editor:
+    editor.type("nq")
+    assert editor.exit_code() == 0
+assert link.is_symlink() and holds(real) == [("A1", 1, 48)]
+with Editor(link) as editor:
+    real.write_text("{}")
+    editor.type("jjnq")
+    assert editor.exit_code() == 1
+assert holds(folder / "shot.json.unsaved") == MINE and os.listdir(real.parent) == ["a.json"]
 
 # A shell's `kill` resumes a suspended editor in the background, where it can't take the terminal back.
 shell = ["bash", "-c", 'set -m; "$0" "$1"; kill %1; read', PROGRAM]
