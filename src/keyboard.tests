@@ -1,18 +1,9 @@
 // Types into the real main, with keys that arrive together or apart.
-import sockets { FakeSignals }
-import system { FakeDisk, FakeEnv, FakeLog, FakeStdin, FakeStdout }
-import unix { FakeTerminal }
 import ./main as program
 import ./sheet { Sheet }
 import ./sheet_file { SheetFile }
 
-with Env = FakeEnv { vars: Map(), arguments: ["shot.json"] },
-  Fs, Disk = FakeDisk.new(),
-  Log = FakeLog.new(),
-  Signals = FakeSignals.new(),
-  Stdin = FakeStdin { input: [], stays_open: true },
-  Stdout, Console = FakeStdout.new(),
-  Terminal = FakeTerminal.new()
+with program
 
 // Starts with A1 to A4 on twos, and the cursor on A4. Each burst arrives all at once.
 fn sheet_after(bursts: [Text], pause: Duration = 1s) -> Sheet {

@@ -34,7 +34,7 @@ pub fn shows(editor: HostProcess, text: Str) -> Bool {
   becomes_true(5s, () => editor.terminal_output().contains(text))
 }
 
-// The ways to leave an editor. All but the first two end it.
+// The ways to leave an editor.
 pub type Departure =
   | walk_away
   | suspend
@@ -56,4 +56,15 @@ pub fn depart(editor: HostProcess, departure: Departure) {
     :hang_up => editor.signal(:hup)
     :end_of_input => editor.close_input()
   }
+}
+
+// Those that end it.
+pub type FinalDeparture = Departure where it is not :walk_away | :suspend
+
+pub table exit_code(departure: FinalDeparture, is_unsaved: Bool) -> Int {
+  :terminate                  | _     => 143
+  :hang_up                    | _     => 129
+  _                           | true  => 1
+  :interrupt or :end_of_input | false => 130
+  _                           | false => 0
 }

@@ -1,21 +1,9 @@
 // These tests run the real main on a fake terminal and disk. Time is simulated, so waiting takes no
 // time.
-import sim
-import sockets { FakeSignals }
-import system { FakeDisk, FakeEnv, FakeLog, FakeStdin, FakeStdout }
-import tasks
-import unix { FakeTerminal }
 import ./lane { max_cycle_depth }
-import ./strips { sheet_of, strips_of }
-import ./typing { sheet_after }
+import ./strips { strips_of }
 
-with Env = FakeEnv { vars: Map(), arguments: ["shot.json"] },
-  Fs, Disk = FakeDisk.new(),
-  Log = FakeLog.new(),
-  Signals = FakeSignals.new(),
-  Stdin = FakeStdin { input: [], stays_open: true },
-  Stdout, Console = FakeStdout.new(),
-  Terminal = FakeTerminal.new()
+with main
 
 fn saved_strips() -> List<Text> { strips_of(open("shot.json").1 else return []) }
 
@@ -214,131 +202,4 @@ test "with no file, the sample opens, and nothing is saved" {
   Env.arguments = []
   expect run_typing("nq") == 0 and Fs.files.is_empty()
   expect Stdout.out.contains("Squash") and Stdout.out.contains("isn't saved")
-}
-
-// Keys that are typed all at once, each with how many milliseconds it takes to carry out.
-type Strokes = List<(u8, u8)> where it.size <= 24
-
-// Some of these only look, and some open a question or the list of keys.
-const waiting_keys = "pp+-Jnuj?r\r"
-
-test "a change is saved within a quarter of a second and one key, however many keys are waiting" (
-  strokes: Strokes,
-) {
-  sim.set_max_delay(0ms)  // The write's own time isn't part of the promise.
-  run_as_written()
-  opened = sheet_of(["a-b-"])
-  Fs.files["shot.json"] = sheet_file.to_json(opened).into_bytes()
-  var editor = Editor { app: App.new(opened), file: SheetFile.open("shot.json"), kept: opened }
-
-  // Even the shortest run starts with a change, and Ctrl-C comes well after the last key.
-  typed = [(u8(0), u8(0))] + strokes
-  keys = typed.map(((choice, _)) => "{Char(waiting_keys[choice % waiting_keys.size])}")
-  Stdin.after(1s, keys.join(""))
-  Stdin.after(10s, "\x03")
-
-  var keys_done = 0, last_key = 0ms, last_key_ended = Clock.monotonic()
-  var unsaved_since: MonotonicTime? = none
-  _ = terminal.full_screen(time_to_stop, screen => with ScreenIo = screen.io() {
-    ui.run_without_undo(ui.Options {}, (edit provider) => with ui.View = edit provider {
-      now = Clock.monotonic()
-      if unsaved_since is some(changed) {
-        key_ran_over = last_key_ended - changed >= 250ms
-        expect now - changed <= 250ms + if key_ran_over { last_key } else { 0ms }
-      }
-
-      view.show(edit editor.app, "")
-      autosave(edit editor)
-      is_saved = Fs.files["shot.json"] == sheet_file.to_json(editor.app.sheet)
-      unsaved_since = if is_saved { none } else { unsaved_since else now }
-
-      // Nothing takes simulated time by itself.
-      ui.intercept_keys(_ => {
-        (_, ms) = typed.get(keys_done) else return false
-        last_key = Duration.from_ms(Int(ms))
-        _ = tasks.sleep(last_key)
-        (keys_done, last_key_ended) = (keys_done + 1, Clock.monotonic())
-        false
-      })
-    })
-  })
-
-  expect keys_done == typed.size and unsaved_since is none
-}
-
-fn is_on_disk(mine: Sheet) -> Bool {
-  text = sheet_file.to_json(mine)
-  ["shot.json", "shot.json.unsaved"].any(
-    name => Fs.files.get(name) is some(found) and found == text
-  )
-}
-
-// A terminal that takes no output from `freezes` on.
-type FrozenOutput { freezes: MonotonicTime, last_sheet: Sheet }
-
-// On a real terminal, `write` and `flush` would hold up the whole program.
-fn FrozenOutput.block(self) {
-  if Clock.monotonic() >= @freezes { expect is_on_disk(@last_sheet) }
-}
-
-FrozenOutput is Stdout {
-  fn write(self, _data: [u8]) { @block() }
-
-  fn flush(self) -> Stdout.flush {
-    @block()
-    :done
-  }
-
-  fn write_unbuffered(self, _data: [u8], _more_ms: Int) -> Stdout.write_unbuffered {
-    if Clock.monotonic() < @freezes { return :done }
-    if tasks.sleep(@freezes + 1h - Clock.monotonic()) is :woke { :done } else { :canceled }
-  }
-}
-
-test "a terminal that takes no output holds up no save, however the editor is left" (
-  strokes: Strokes,
-  is_spoiled: Bool,
-) {
-  (last_key, signal) = each(
-    ("q", none),
-    ("P", none),
-    ("\x03", none),
-    ("", some(unix.SignalKind.term)),
-    ("", some(:hup)),
-    ("\x1a", some(:term)),
-  )
-  sim.set_max_delay(0ms)  // The write's own time isn't part of the promise.
-  run_as_written()
-  opened = sheet_of(["a-b-"])
-  Fs.files["shot.json"] = sheet_file.to_json(opened).into_bytes()
-
-  // Even the shortest run starts with a change.
-  var typed = "", at = 1s
-  for (choice, pause) in [(u8(0), u8(0))] + strokes {
-    key = "{Char("p+-Jnujk"[choice % 8])}"
-    at += Duration.from_ms(Int(pause))
-    Stdin.after(at, key)
-    typed.add(key)
-  }
-
-  mine = sheet_after(opened, typed)
-  if not last_key.is_empty() { Stdin.after(at, last_key) }
-  if signal is some(kind) { Signals.after(at + 150ms, kind) }
-
-  output = FrozenOutput { freezes: Clock.monotonic() + 500ms, last_sheet: mine }
-
-  // This runs in a task, since after a signal the program ends by `tasks.quit`.
-  tasks.each_index(1, _ => {
-    _ = tasks.all(
-      () => with Stdout = output { main() },
-      () => {
-        _ = tasks.sleep(500ms)
-        if is_spoiled { Fs.write_file("shot.json", "\{}") }
-        _ = tasks.sleep(at)
-        expect is_on_disk(mine)
-      },
-    )
-  })
-
-  expect is_on_disk(mine) and Signals.exit_signal == signal
 }

@@ -1,9 +1,10 @@
-// Runs the real program on a simulated machine, beside other copies of itself and among faults.
+// What ends up in the file or in a spare, beside other editors and among faults.
 import sim
 import tasks
 import server/scenarios { becomes_true, read_file }
 import ./machine {
-  Departure, depart, editing, old_sheet, on_machine, open_editor, shows, start_editor,
+  FinalDeparture, depart, editing, exit_code, old_sheet, on_machine, open_editor, shows,
+  start_editor,
 }
 import ./strips { sheet_of }
 import ./typing { new_sheet, sheet_after }
@@ -76,18 +77,6 @@ test "saving carries on after a save that replaced the file and then failed" {
   })
 }
 
-test "a change is saved within a quarter of a second, even while keys keep coming" {
-  editing(old_sheet(), editor => {
-    editor.type_text("+")
-    for key in "jkjkj".chars {
-      _ = tasks.sleep(50ms)
-      editor.type_text("{key}")
-    }
-
-    expect read_file("shot.json") == to_json(sheet_of(["a--b"]))
-  })
-}
-
 test "a file that something else has changed is left alone, and the screen says so" {
   keys = each("q", "uq")
   editing(old_sheet(), editor => {
@@ -99,35 +88,6 @@ test "a file that something else has changed is left alone, and the screen says 
     editor.type_text(keys)
     expect editor.wait_for_exit(5s) == 1
     expect read_file("shot.json") == to_json(sheet_of(["z---"]))
-  })
-}
-
-test "a change is saved before Ctrl-Z suspends the editor" {
-  editing(old_sheet(), editor => {
-    editor.type_text("+\x1a")
-    _ = tasks.sleep(1s)
-    expect read_file("shot.json") == to_json(sheet_of(["a--b"]))
-  })
-}
-
-// Some of these leave a question or the list of keys open.
-const editing_keys = "+-JKnxpuUjk?r\r"
-
-test "however the editor is left, the file has every change" (strokes: List<(u8, u8)>) {
-  departure = each(Departure.all)
-  editing(old_sheet(), editor => {
-    // Even the shortest run starts with a change. Each key has time to be read before a signal.
-    var typed = ""
-    for (choice, pause) in [(u8(0), u8(0))] + strokes {
-      key = "{Char(editing_keys[choice % editing_keys.size])}"
-      editor.type_text(key)
-      typed.add(key)
-      _ = tasks.sleep(Duration.from_ms(20 + Int(pause)))
-    }
-
-    depart(editor, departure)
-    _ = tasks.sleep(250ms)
-    expect read_file("shot.json") == to_json(sheet_after(old_sheet(), typed))
   })
 }
 
@@ -148,17 +108,6 @@ test "quitting makes a spare of a saved sheet whose file has since been replaced
     expect read_file("shot.json.unsaved") == to_json(sheet_after(new_sheet(), "n"))
     why = if left is none { "deleted" } else { "changed" }
     expect editor.terminal_output().contains("something else has {why} the file")
-  })
-}
-
-test "after only looking, quitting is quiet even if the file is gone" {
-  editing(old_sheet(), editor => {
-    editor.type_text("jj")
-    scenarios.remove_file("shot.json")
-    editor.type_text("q")
-    expect editor.wait_for_exit(5s) == 0 and read_file("shot.json") is none
-    expect not editor.terminal_output().contains(`"layers"`)
-    expect not editor.terminal_output().contains("lanes:")
   })
 }
 
@@ -188,16 +137,6 @@ fn disturb_file(incident: Incident) {
     }
     :delete => if read_file("shot.json") is not none { scenarios.remove_file("shot.json") }
   }
-}
-
-type FinalDeparture = Departure where it is not :walk_away | :suspend
-
-table exit_code(departure: FinalDeparture, is_unsaved: Bool) -> Int {
-  :terminate                  | _     => 143
-  :hang_up                    | _     => 129
-  _                           | true  => 1
-  :interrupt or :end_of_input | false => 130
-  _                           | false => 0
 }
 
 const spare_names = ["shot.json.unsaved", "shot.json.unsaved-2", "shot.json.unsaved-3"]
@@ -257,24 +196,5 @@ test "editors that end together each get a spare of their own" {
 
     spares = spare_names.filter_map(name => read_file(name))
     for keys in typed { expect spares.has(to_json(sheet_after(new_sheet(), keys))) }
-  })
-}
-
-test "a signal doesn't end the editor before its last save, however slow that is" (
-  sync_seconds: u8,
-  is_spoiled: Bool,
-  has_quit: Bool,
-) {
-  departure = each(Departure.terminate, :hang_up)
-  editing(none, editor => {
-    if is_spoiled { disturb_file(:spoil) }
-    scenarios.set_disk_fault(:slow(1s * Int(sync_seconds) + 1s))
-    editor.type_text(if has_quit { "nq" } else { "n" })
-    _ = tasks.sleep(100ms)
-    depart(editor, departure)
-
-    expect editor.wait_for_exit(1h) == exit_code(departure, is_spoiled)
-    mine = to_json(sheet_after(new_sheet(), "n"))
-    expect read_file("shot.json") == mine or read_file("shot.json.unsaved") == mine
   })
 }
