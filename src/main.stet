@@ -4,20 +4,13 @@
 import cli
 import io
 import json
-import screen_io { ScreenIo }
-import sockets
-import tasks
-import terminal
-import extra/term_ui as ui
 import ./app { App, frames_per_second }
-import ./backlog { Backlog, Unsent }
-import ./editor { Editor, autosave, time_to_stop }
-import ./keyboard { Keyboard, Unread }
+import ./editor { Editor }
+import ./full_screen
 import ./printout
 import ./sample
 import ./sheet { Sheet, max_length }
 import ./sheet_file { BadLength, SheetFile }
-import ./view
 
 // Edits the exposure sheet in FILE, or starts one there. With no FILE, opens a sample.
 data Options {
@@ -43,53 +36,6 @@ fn open(path: Path) -> (SheetFile?, Sheet?) {
       },
     }
   }
-}
-
-fn edit_and_save(edit editor: Editor) -> ui.Ending {
-  title: Text = if editor.file is some(file) { file.name() } else { "a sample, which isn't saved" }
-  options = ui.Options { uses_mouse: false, uses_alt: false }
-  ending = with Unread = keyboard.Input.new(), ScreenIo = Keyboard {} {
-    ui.run(edit editor, options, (edit draft, edit provider) => with ui.View = edit provider {
-      view.show(edit draft.app, title)
-      autosave(edit draft)
-    })
-  }
-
-  editor.save_last()
-  ending
-}
-
-// Runs `f`, and waits for the terminal to take its output. After a signal, a terminal that stays
-// frozen would block whatever came next, so the program ends here.
-fn finish_drawing(f: fn() -> ui.Ending) -> ui.Ending {
-  sockets.receive_signals([:term, :int, :hup, :quit], signals => {
-    ending = f()
-    if backlog.wait_until_sent() { return ending }
-    tasks.uncanceled(forever, () => {
-      if not backlog.wait_until_sent(time_to_stop) and signals.next(wait: 0s) is some(signal) {
-        Signals.exit_with_signal(signal)
-        tasks.quit(1)
-      }
-    })
-
-    ending
-  })
-}
-
-// The last save comes before the terminal is put back, since that waits for it to take output. Any
-// time limit on a signal here could end the program in the middle of that save.
-fn run_on_screen(edit editor: Editor) -> ui.Ending {
-  (ending, received) = terminal.full_screen(forever, screen => {
-    with ScreenIo = screen.io(), Unsent = backlog.Output.new() {
-      backlog.send_while(() => with ScreenIo = Backlog {} {
-        finish_drawing(() => edit_and_save(edit editor))
-      })
-    }
-  })
-
-  // If a signal stopped the program, it exits by that signal once main has returned.
-  if received is some(signal) { Signals.exit_with_signal(signal) }
-  ending
 }
 
 fn fail_if_unsaved(editor: Editor) {
@@ -122,7 +68,7 @@ fn edit_sheet(file: SheetFile?, saved: Sheet?) -> u8 {
 
   opened = saved else Sheet.new(2 * frames_per_second, "Layer 1")
   var editor = Editor { app: App.new(opened), file, kept: saved }
-  ending = run_on_screen(edit editor) catch e {
+  ending = full_screen.run(edit editor) catch e {
     fail_if_unsaved(editor)
     fail Failure { message: "can't use the terminal: {e}" }
   }
