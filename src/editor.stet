@@ -3,7 +3,6 @@ import io
 import tasks
 import extra/term_ui as ui
 import ./app { App }
-import ./sheet { Sheet }
 import ./sheet_file { SheetFile }
 import ./view
 
@@ -18,30 +17,21 @@ pub type Unsaved =
   | in_spare(reason: LogLine, name: Text)
   | nowhere(reason: LogLine, no_spare: io.Error)
 
-// `kept` is the sheet that was last read from the file or saved in it. It's none if there's no file
-// yet, or if a failed save has replaced that sheet. The sample has no file.
-pub data Editor {
-  app: App,
-  file: SheetFile?,
-  kept: Sheet?,
-  save_error: Text? = none,
+pub type Editor {
+  pub app: App,
+  // The sample has no file.
+  pub readonly file: SheetFile?,
+  autosave_error: Text? = none,
   // When the changes that aren't saved yet have to be.
-  save_due: MonotonicTime = MonotonicTime.distant_past(),
-  unsaved: Unsaved? = none,
+  autosave_due: MonotonicTime = MonotonicTime.distant_past(),
+  pub readonly unsaved: Unsaved? = none,
 }
+
+pub fn Editor.new(take app: App, take file: SheetFile?) -> Editor { Editor { app, file } }
 
 // A new file is only made once there's a change.
-fn Editor.has_changes(self) -> Bool {
-  @app.has_been_edited() and (@kept != @app.sheet or @file?.is_in_doubt() == true)
-}
-
-fn Editor.save_changes(edit self) {
-  if edit @file is some(file) {
-    if file.settle_failed_save() { @kept = none }
-    if @kept != @app.sheet { file.save(@app.sheet) }
-  }
-
-  @kept = @app.sheet
+fn Editor.needs_saving(self) -> Bool {
+  @app.has_been_edited() and @file is some(file) and not file.is_up_to_date(@app.sheet)
 }
 
 // A signal cancels the task, but the keys that have been read are still carried out. They can use
@@ -50,33 +40,35 @@ fn even_if_canceled<E>(save: fn() fails E) {
   if tasks.is_canceled() { tasks.uncanceled(time_to_stop, save) } else { as_cleanup(save) }
 }
 
-// Editing goes on after a save fails, and the save is tried again.
-fn Editor.try_to_save(edit self) {
-  @save_error = none
-  even_if_canceled(() => @save_changes()) catch e { @save_error = "{e}" }
+// If this fails, editing goes on with a warning, and it's tried again.
+fn Editor.autosave_now(edit self) {
+  edit file = @file else return
+  @autosave_error = none
+  even_if_canceled(() => file.save(@app.sheet)) catch e { @autosave_error = "{e}" }
 }
 
 // The interval starts again after each try, and whenever there's nothing to save.
-fn Editor.save_if_due(edit self) {
-  if @has_changes() {
-    if Clock.monotonic() < @save_due { return }
-    @try_to_save()
+fn Editor.autosave_if_due(edit self) {
+  if @needs_saving() {
+    if Clock.monotonic() < @autosave_due { return }
+    @autosave_now()
   }
 
-  @save_due = Clock.monotonic() + save_interval
+  @autosave_due = Clock.monotonic() + save_interval
 }
 
+// Saves while the sheet is being edited. Call it each time that the screen is drawn.
 pub fn autosave(edit editor: Editor) {
   // No timer runs while keys are waiting, or while the program is suspended. Each key is passed on.
   ui.intercept_keys(event => {
-    editor.save_if_due()
-    if event is :key(:char('z'), :ctrl) and editor.has_changes() { editor.try_to_save() }
+    editor.autosave_if_due()
+    if event is :key(:char('z'), :ctrl) and editor.needs_saving() { editor.autosave_now() }
     false
   })
 
-  if not editor.has_changes() { return }
-  if editor.save_error is some(problem) { view.warning("Not saved: {problem}") }
-  if ui.every("save", editor.save_due - Clock.monotonic()) { editor.save_if_due() }
+  if not editor.needs_saving() { return }
+  if editor.autosave_error is some(problem) { view.warning("Not saved: {problem}") }
+  if ui.every("save", editor.autosave_due - Clock.monotonic()) { editor.autosave_if_due() }
 }
 
 pub fn Editor.save_and_confirm(edit self) {
@@ -86,12 +78,14 @@ pub fn Editor.save_and_confirm(edit self) {
   }
 
   if not @app.has_been_edited() { return }
+  edit file = @file else return
+  file.save(@app.sheet)
 
-  // Something else may have replaced or deleted the file since the last save.
-  @save_changes()
-  if @file is some(file) { file.confirm_holds(@app.sheet) }
+  // Something else may have replaced or deleted the file since it was last written.
+  file.confirm_holds(@app.sheet)
 }
 
+// The save when editing is over. If it fails, `unsaved` says what became of the sheet.
 pub fn Editor.save_last(edit self) {
   claim if @unsaved is none { Editor.save_and_confirm returned _ }
 

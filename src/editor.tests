@@ -9,6 +9,7 @@ import extra/term_ui as ui
 import server/scenarios { read_file }
 import ./machine { Departure, depart, editing, exit_code, old_sheet }
 import ./main as program
+import ./sheet { Sheet }
 import ./sheet_file { to_json }
 import ./strips { sheet_of }
 import ./typing { new_sheet, sheet_after }
@@ -38,7 +39,7 @@ test "a change is saved within a quarter of a second and one key, however many k
   run_as_written()
   opened = old_sheet()
   Fs.files["shot.json"] = to_json(opened).into_bytes()
-  var editor = Editor { app: App.new(opened), file: SheetFile.open("shot.json"), kept: opened }
+  var editor = Editor.new(App.new(opened), SheetFile.open("shot.json"))
 
   // Even the shortest run starts with a change, and Ctrl-C comes well after the last key.
   typed = [(u8(0), u8(0))] + strokes

@@ -15,7 +15,7 @@ fn sheet_after(bursts: [Text], pause: Duration = 1s) -> Sheet {
   for index, burst in bursts { Stdin.after(1s + pause * index, burst) }
   Stdin.after(5s + pause * bursts.size, "\x03")
   _ = program.main()
-  SheetFile.open("shot.json").contents() else panic("nothing was saved")
+  SheetFile.open("shot.json").saved else panic("nothing was saved")
 }
 
 // The pauses are written as `…`.

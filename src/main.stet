@@ -22,11 +22,11 @@ Options is cli.Cli { file as "FILE" }
 
 type Failure { message: LogLine }
 
-fn open(path: Path) -> (SheetFile?, Sheet?) {
-  {
-    file = SheetFile.open(path)
-    (file, file.contents())
-  } catch e {
+// Where the sheet comes from.
+type Source = sample | new_file(SheetFile) | old_file(SheetFile, Sheet)
+
+fn open(path: Path) -> Source {
+  file = SheetFile.open(path) catch e {
     fail Failure {
       message: match e {
         io.Error(problem) => "can't read the sheet: {problem}"
@@ -36,6 +36,9 @@ fn open(path: Path) -> (SheetFile?, Sheet?) {
       },
     }
   }
+
+  saved = file.saved else return :new_file(file)
+  :old_file(file, saved)
 }
 
 fn fail_if_unsaved(editor: Editor) {
@@ -62,12 +65,17 @@ fn print_sheet(shot: Sheet) {
   }
 }
 
-fn edit_sheet(file: SheetFile?, saved: Sheet?) -> u8 {
-  proved require if saved is some(shot) { shot.length <= max_length }
+// Returns the exit code.
+fn edit_sheet(source: Source) -> u8 {
+  proved require if source is :old_file(_, saved) { saved.length <= max_length }
   claim if succeeds { Editor.save_and_confirm returned _ }
 
-  opened = saved else Sheet.new(2 * frames_per_second, "Layer 1")
-  var editor = Editor { app: App.new(opened), file, kept: saved }
+  var editor = match source {
+    :sample => Editor.new(App.new(sample.bouncing_ball()), none)
+    :new_file(file) => Editor.new(App.new(Sheet.new(2 * frames_per_second, "Layer 1")), file)
+    :old_file(file, saved) => Editor.new(App.new(saved), file)
+  }
+
   ending = full_screen.run(edit editor) catch e {
     fail_if_unsaved(editor)
     fail Failure { message: "can't use the terminal: {e}" }
@@ -82,18 +90,16 @@ fn edit_sheet(file: SheetFile?, saved: Sheet?) -> u8 {
 }
 
 fn run(options: Options) -> u8 {
-  (file, saved) = if options.file is some(named) {
-    open(named.path())
-  } else {
-    (none, sample.bouncing_ball())
+  source: Source = if options.file is some(named) { open(named.path()) } else { :sample }
+  if not options.print { return edit_sheet(source) }
+
+  match source {
+    :sample => print_sheet(sample.bouncing_ball())
+    :new_file(_) => fail Failure { message: "can't print the sheet: there's no such file" }
+    :old_file(_, saved) => print_sheet(saved)
   }
 
-  if options.print {
-    print_sheet(saved else fail Failure { message: "can't print the sheet: there's no such file" })
-    return 0
-  }
-
-  edit_sheet(file, saved)
+  0
 }
 
 fn main() -> u8 {

@@ -5,7 +5,7 @@ import ./strips { strips_of }
 
 with main
 
-fn saved_strips() -> List<Text> { strips_of(open("shot.json").1 else return []) }
+fn saved_strips() -> List<Text> { strips_of(SheetFile.open("shot.json").saved else return []) }
 
 // If keys were lost, the program would rightly keep running, so these runs have no faults.
 fn run_typing(typed: Str) -> u8 {
@@ -76,8 +76,8 @@ test "a file that's nested deeper by hand is refused, or else can be saved and r
   for _ in 1..=100 {
     content = cycle(1, hold(1, 1, content))
     Fs.files["shot.json"] = file_with(hold(1, 4, content)).into_bytes()
-    (_, saved) = open("shot.json") catch _ { continue }
-    shot = saved else panic("the file is there")
+    source = open("shot.json") catch _ { continue }
+    :old_file(_, shot) = source else panic("the file is there")
     expect json.decode_saved<Sheet>(sheet_file.to_json(shot)) == shot
     opened += 1
   }

@@ -4,12 +4,23 @@ import io
 import json
 import ./sheet { Sheet, max_length }
 
-// `seen` is what the file held when it was last read or written. A save can fail after it has
-// replaced the file, so `unconfirmed` is what the file may hold instead.
-pub type SheetFile { path: Path, seen: Frozen<Snapshot>, unconfirmed: Frozen<Snapshot>? = none }
+pub type SheetFile {
+  path: Path,
+  // What the file held when it was last read or written.
+  seen: Frozen<Snapshot>,
+  // The sheet that was last read or saved. It's none if there's no file yet, or if a failed save
+  // has replaced that sheet.
+  pub readonly saved: Sheet?,
+  // A save can fail after it has replaced the file, so the file may hold this instead.
+  unconfirmed: Frozen<Snapshot>? = none,
+}
 
+// The file needn't exist yet.
 pub fn SheetFile.open(path: Path) -> SheetFile {
-  SheetFile { path, seen: Frozen.of(file_changes.snapshot(path)) }
+  claim if succeeds and result.saved is some(shot) { shot.length <= max_length }
+
+  seen = Frozen.of(file_changes.snapshot(path))
+  SheetFile { path, saved: sheet_in(seen.value), seen }
 }
 
 pub fn SheetFile.name(self) -> Text { "{@path.display()}" }
@@ -18,11 +29,9 @@ pub data BadLength {}
 
 // Returns none if there's no file yet. Reading a sheet tests the claims of its types, so a file
 // that breaks a rule is refused.
-pub fn SheetFile.contents(self) -> Sheet? {
-  claim if succeeds and result is some(saved) { saved.length <= max_length }
-
+fn sheet_in(file: Snapshot) -> Sheet? {
   // A length can be too large to read at all.
-  shot = json.decode_saved<Sheet>(try @seen.bytes) catch e {
+  shot = json.decode_saved<Sheet>(try file.bytes) catch e {
     if e.path == "length" and e.cause is :invalid { fail BadLength {} }
     fail e
   }
@@ -31,13 +40,33 @@ pub fn SheetFile.contents(self) -> Sheet? {
   shot
 }
 
-// Fails if something else has changed the file, so as not to erase that work.
+// This goes by what has been read and written, and doesn't look at the file again.
+pub fn SheetFile.is_up_to_date(self, current: Sheet) -> Bool {
+  @saved == current and @unconfirmed is none
+}
+
+// Writes the sheet, unless it's the one that was last read or saved.
 pub fn SheetFile.save(edit self, current: Sheet) {
+  @settle_failed_save()
+  if @saved != current { @write(current) }
+  @saved = current
+}
+
+// Fails if something else has changed the file, so as not to erase that work.
+fn SheetFile.write(edit self, current: Sheet) {
   text = to_json(current)
   attempt = Frozen.of(Snapshot { bytes: copy text.bytes })
   @unconfirmed = attempt
   @seen.replace_if_unchanged(@path, text, mode: 0o666)  // Without a mode, a new file is private.
   (@seen, @unconfirmed) = (attempt, none)
+}
+
+// Finds out whether a save that failed did replace the file, so that the next doesn't take that for
+// somebody else's work.
+fn SheetFile.settle_failed_save(edit self) {
+  attempt = @unconfirmed else return
+  if file_changes.snapshot(@path).bytes == attempt.bytes { (@seen, @saved) = (attempt, none) }
+  @unconfirmed = none
 }
 
 // Saves the sheet beside the file, under the first spare name that's free, and returns that name.
@@ -68,18 +97,6 @@ pub fn SheetFile.confirm_holds(self, current: Sheet) {
   bytes = file_changes.snapshot(@path).bytes else fail Loss.deleted
   found = json.decode_saved<Sheet>(bytes) catch _ { fail Loss.changed }
   if found != current { fail Loss.changed }
-}
-
-pub fn SheetFile.is_in_doubt(self) -> Bool { @unconfirmed is not none }
-
-// Returns true if a save that failed did replace the file. The next save then doesn't take that for
-// somebody else's work.
-pub fn SheetFile.settle_failed_save(edit self) -> Bool {
-  attempt = @unconfirmed else return false
-  was_replaced = file_changes.snapshot(@path).bytes == attempt.bytes
-  if was_replaced { @seen = attempt }
-  @unconfirmed = none
-  was_replaced
 }
 
 pub fn to_json(current: Sheet) -> Text {
