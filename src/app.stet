@@ -5,10 +5,12 @@ import unicode
 import ./lane { Frames, Lane, Move, Name, Nudge, Refusal }
 import ./marks
 import ./names
-import ./sheet { Anchored, LayerRefusal, RippleRefusal, Scope, Send, Sheet, max_length }
+import ./sheet {
+  Anchored, LayerRefusal, LengthRefusal, RippleRefusal, Scope, Send, Sheet, max_length,
+}
 import ./spacing { NoRoom }
 import ./tally { Tally }
-import ./target
+import ./typed_number
 import ./wording
 
 pub const frames_per_second = 24
@@ -149,6 +151,7 @@ pub fn App.run(edit self, command: Command) {
       Refusal(reason) => wording.refusal(reason)
       Mistake(mistake) => mistake.message
       LayerRefusal(reason) => wording.layer_refusal(reason)
+      LengthRefusal(_) => Mistake.bad_length.message
       RippleRefusal(reason) => wording.ripple_refusal(reason)
       Anchored(anchor) => wording.anchored(anchor)
       NoRoom(room) => wording.no_room(room)
@@ -288,27 +291,27 @@ fn App.answer(edit self, typed: Str) {
     (_, none) => {}
     (:drawing, some(name)) => @apply(:expose(@frame, names.as_spelled(name, @tally.drawings)))
     (:layer_name, some(name)) => @change_sheet((edit shot, layer) => shot.rename_layer(layer, name))
-    (:shot_length, _) => {
-      wanted = target.parse(typed) else fail Mistake.bad_length
-      length = Frames.of(wanted.frame_from(@sheet.length)) else fail Mistake.bad_length
-      if length > max_length { fail Mistake.bad_length }
-      @change_sheet((edit shot, _) => shot.set_length(length))
-      @go_to(@frame)
-      @mark = none
-    }
+    (:shot_length, _) => @set_length(typed)
   }
+}
+
+fn App.set_length(edit self, typed: Str) {
+  wanted = typed_number.parse(typed) else fail Mistake.bad_length
+  @change_sheet((edit shot, _) => shot.set_length(wanted.applied_to(shot.length)))
+  @go_to(@frame)
+  @mark = none
 }
 
 // Without a mark only the hold's start is sent, and its end is respaced like any other cut.
 fn App.send(edit self, scope: Scope, typed: Str) {
   proved require scope.has(@layer)
 
-  wanted = target.parse(typed) else fail Mistake.bad_frame
+  wanted = typed_number.parse(typed) else fail Mistake.bad_frame
   (from, to) = @selection()
   (first, last) = @lane().find_holds(from, to) else fail Refusal.no_hold
   start = @lane().holds[first].start
   end = if @mark is none { start } else { @lane().holds[last].end() }
-  frame = wanted.frame_from(start)
+  frame = wanted.applied_to(start)
   @change_sheet((edit shot, _) => shot.send(Send { scope, start, end, frame }))
   (@frame, @mark) = (frame, none)
 }

@@ -65,9 +65,17 @@ pub fn Sheet.apply(edit self, index: Size, move: Move) {
   @layers[index].lane = Frozen.of(changed)
 }
 
+pub type LengthRefusal = too_short | too_long
+
+// Every change to the shot's length is judged here.
+fn allowed_length(frames: Int) -> Frames {
+  if frames > max_length { fail LengthRefusal.too_long }
+  Frames.of(frames) else fail LengthRefusal.too_short
+}
+
 // Changes the length of the shot, if every lane allows it.
-pub fn Sheet.set_length(edit self, length: Frames) {
-  claim if succeeds { @length == length }
+pub fn Sheet.set_length(edit self, frames: Int) {
+  claim if succeeds { @length == frames and frames <= max_length }
   claim @layers.size == old @layers.size
   claim every i in 0..@layers.size {
     keeps_pins((old @layers)[i].lane.value, @layers[i].lane.value)
@@ -79,6 +87,7 @@ pub fn Sheet.set_length(edit self, length: Frames) {
       and keeps_starts((old @layers)[i].lane.holds, @layers[i].lane.holds)
   }
 
+  length = allowed_length(frames)
   @layers = @layers.map(layer => {
     var changed = copy layer.lane.value
     changed.set_length(length)

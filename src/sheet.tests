@@ -25,7 +25,7 @@ test "a layer can be removed, unless it has a pin or is the only one" {
   expect strips_of(sheet) == [".b"]
 }
 
-fn with_length(strips: [Str], length: Frames) -> List<Text> {
+fn with_length(strips: [Str], length: Int) -> List<Text> {
   var sheet = sheet_of(strips)
   sheet.set_length(length)
   strips_of(sheet)
@@ -38,6 +38,12 @@ test "whatever lasted to the end of the shot stretches or shrinks with it" {
 
 test "a shot can't end before a drawing has been seen" {
   expect with_length(["a---", "..b."], 2) fails Refusal.squeezed(_)
+}
+
+test "a shot's length can be set from one frame to an hour" {
+  expect with_length(["a-"], each(1, 86_400)) succeeds
+  expect with_length(["a-"], each(0, -1, Int.min_value())) fails LengthRefusal.too_short
+  expect with_length(["a-"], each(86_401, Int.max_value())) fails LengthRefusal.too_long
 }
 
 fn sent(strips: [Str], scope: Scope, start: Frames, end: Frames, frame: Int) -> List<Text> {
@@ -115,11 +121,11 @@ test "a ripple can't take a drawing's only frame, or cut into a cycle's only pas
 }
 
 test "a ripple leaves a shot of one frame to an hour" {
-  expect rippled([each(".", "a", "A")], 1, -1) fails RippleRefusal.only_frame
+  expect rippled([each(".", "a", "A")], 1, -1) fails RippleRefusal.length(:too_short)
 
   var sheet = Sheet.new(86_399, "L1")
   sheet.ripple(1, 1)
-  expect sheet.ripple(1, 1) fails RippleRefusal.longest_shot
+  expect sheet.ripple(1, 1) fails RippleRefusal.length(:too_long)
   sheet.ripple(86_400, -1)
   expect sheet.length == 86_399
 }

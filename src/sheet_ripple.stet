@@ -1,7 +1,7 @@
 // Adding a frame to the middle of a shot, or taking one out.
 part of sheet
 
-pub type RippleRefusal = only_frame | longest_shot | on_layer(layer: Name, reason: lane.Refusal)
+pub type RippleRefusal = length(LengthRefusal) | on_layer(layer: Name, reason: lane.Refusal)
 
 // Adds a frame at this one, for 1, or takes this one out, for -1, if every lane allows it.
 pub fn Sheet.ripple(edit self, frame: Frames, by: lane.Nudge) {
@@ -17,8 +17,7 @@ pub fn Sheet.ripple(edit self, frame: Frames, by: lane.Nudge) {
       and is_retiming((old @layers)[i].lane.holds, @layers[i].lane.holds)
   }
 
-  length = Frames.of(@length + by) else fail RippleRefusal.only_frame
-  if length > max_length { fail RippleRefusal.longest_shot }
+  length = allowed_length(@length + by) catch reason { fail RippleRefusal.length(reason) }
   @layers = @layers.map(layer => {
     changed = layer.lane.rippled(frame, by) catch reason {
       fail RippleRefusal.on_layer(layer.name, reason)

@@ -29,22 +29,24 @@ test "pictures are numbered as they first appear" {
   expect tally.picture_at(counted, 5) is none
 }
 
-test "cycles of two and three make six pictures, even over a trillion frames" {
-  var counted = Sheet.new(1_000_000_000_000, "two")
-  counted.add_layer(1, "three")
-  for layer, names in ["ab", "xyz"] {
-    for at, name in names.char_list() { counted.apply(layer, :expose(at + 1, "{name}")) }
-    counted.apply(layer, :nest(1, names.size))
+// Two layers, each with a cycle that has a drawing for each letter.
+fn cycles_on_ones(length: lane.Frames, front: Str, back: Str) -> Sheet {
+  var shot = Sheet.new(length, "front")
+  shot.add_layer(1, "back")
+  for layer, names in [front, back] {
+    for at, name in names.char_list() { shot.apply(layer, :expose(at + 1, "{name}")) }
+    shot.apply(layer, :nest(1, names.size))
   }
 
-  expect counts(counted) == (5, 6)
+  shot
+}
+
+test "cycles of two and three make six pictures, even over a trillion frames" {
+  expect counts(cycles_on_ones(1_000_000_000_000, "ab", "xyz")) == (5, 6)
 }
 
 test "a short cycle is counted quickly beside a very long one, and inside it" {
-  var counted = sheet_of(["ab", "xy"])
-  counted.apply(0, :nest(1, 2))
-  counted.apply(1, :nest(1, 2))
-  counted.set_length(Size.largest())
+  var counted = cycles_on_ones(Size.largest(), "ab", "xy")
   counted.apply(1, :expose(1_000_000_000_001, "z"))
   counted.apply(1, :nest(1, 2_000_000_000_001))
 

@@ -33,8 +33,8 @@ pub table layer_refusal(reason: LayerRefusal) -> Text {
 
 pub fn ripple_refusal(reason: RippleRefusal) -> Text {
   match reason {
-    :only_frame => "Refused: a shot needs a frame."
-    :longest_shot => "Refused: a shot can't be longer than 86,400 frames (an hour)."
+    :length(:too_short) => "Refused: a shot needs a frame."
+    :length(:too_long) => "Refused: a shot can't be longer than 86,400 frames (an hour)."
     :on_layer(layer, cause) => refusal(cause, layer)
   }
 }

@@ -1,6 +1,6 @@
-fn from_frame_13(answer: Str) -> Int? { parse(answer)?.frame_from(13) }
+fn applied_to_13(answer: Str) -> Int? { parse(answer)?.applied_to(13) }
 
-test from_frame_13 {
+test applied_to_13 {
   "17"     => 17
   "017"    => 17
   "0"      => 0
@@ -12,7 +12,7 @@ test from_frame_13 {
   "+1,000" => 1013
 }
 
-test "nothing else is a frame" {
+test "nothing else is a number" {
   answer = each("", "+", "-", "soon", "1.5", "1,5", ",", "17,", "+-4", "--4", "+ 4", "4+", "１７")
   expect parse(answer) is none
 }
