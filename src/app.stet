@@ -41,22 +41,10 @@ pub type Command =
   | answer(Text)
   | cancel
 
-pub table Question | prompt: Str {
-  drawing          | "Drawing:"
-  layer_name       | "Layer's name:"
-  shot_length      | "Frames in the shot:"
-  send             | "Send to frame:"
-  send_all         | "Send on all layers to frame:"
-}
+pub type Question = drawing | layer_name | shot_length | send | send_all
 
 // A command that makes no sense as it was given.
-table Mistake     | message: Str {
-  no_mark         | "Press v on the first frame of the cycle, and then c on its last."
-  nothing_to_undo | "There's nothing to undo."
-  nothing_to_redo | "There's nothing to redo."
-  bad_length      | "The length has to be a whole number of frames, from 1 to 86,400 (an hour)."
-  bad_frame       | "Refused: type a frame's number, or +4 or -4 from where the hold starts."
-}
+pub type Mistake = no_mark | nothing_to_undo | nothing_to_redo | bad_length | bad_frame
 
 pub type App {
   pub readonly sheet: Sheet,
@@ -149,9 +137,9 @@ pub fn App.run(edit self, command: Command) {
   @try_command(command) catch e {
     @refusal = match e {
       Refusal(reason) => wording.refusal(reason)
-      Mistake(mistake) => mistake.message
+      Mistake(mistake) => wording.mistake(mistake)
       LayerRefusal(reason) => wording.layer_refusal(reason)
-      LengthRefusal(_) => Mistake.bad_length.message
+      LengthRefusal(_) => wording.length_refusal
       RippleRefusal(reason) => wording.ripple_refusal(reason)
       Anchored(anchor) => wording.anchored(anchor)
       NoRoom(room) => wording.no_room(room)

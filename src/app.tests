@@ -82,7 +82,8 @@ test why_length_stays {
 
 test "a length that's out of range, or isn't a number, is refused with the limit" {
   answer = each("-48", "-49", "+86,353", "+99999999999999999999", "1,44", "+ 4", "+")
-  expect why_length_stays(answer)?.contains("from 1 to 86,400") == true
+  expect why_length_stays(answer)
+    == "The length has to be a whole number of frames, from 1 to 86,400 (an hour)."
 }
 
 test "however a length is written, it's allowed or refused as the plain number is" (number: u32) {

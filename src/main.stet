@@ -4,6 +4,7 @@
 import cli
 import io
 import json
+import system
 import ./app { App, frames_per_second }
 import ./editor { Editor }
 import ./full_screen
@@ -11,6 +12,7 @@ import ./printout
 import ./sample
 import ./sheet { Sheet, max_length }
 import ./sheet_file { BadLength, SheetFile }
+import ./wording
 
 // Edits the exposure sheet in FILE, or starts one there. With no FILE, opens a sample.
 data Options {
@@ -31,8 +33,10 @@ fn open(path: Path) -> Source {
       message: match e {
         io.Error(problem) => "can't read the sheet: {problem}"
         json.Error(problem) => "that file doesn't hold a valid sheet: {problem}"
-        BadLength(_) =>
-          "that file doesn't hold a valid sheet: a shot has 1 to 86,400 frames (an hour)"
+        BadLength(_) => {
+          limit = system.unquoted_line(wording.longest_shot)
+          "that file doesn't hold a valid sheet: a shot has 1 to {limit}"
+        }
       },
     }
   }

@@ -119,7 +119,7 @@ test "a file of more than an hour is refused, with the limit, and left alone" {
   contents = blank_file(each("86401", "99999999999999999999"))
   Fs.files["shot.json"] = copy contents.bytes
   expect run_typing("nq") == 1 and Fs.files["shot.json"] == contents
-  expect Log.lines.any(line => line.contains("86,400 frames"))
+  expect Log.lines.any(line => line.ends_with("sheet: a shot has 1 to 86,400 frames (an hour)"))
 }
 
 test "a length is taken up to 86,400 frames, whether it's typed or in a file" (number: Int) {

@@ -43,7 +43,7 @@ fn help(edit app: App) {
 
 fn ask(edit app: App, question: Question) {
   ui.row(gap: 1, () => {
-    ui.label(question.prompt, style: Style { bold: true })
+    ui.label(wording.prompt(question), style: Style { bold: true })
     if ui.text_input("answer", edit app.typed) { app.run(:answer(app.typed)) }
   })
 

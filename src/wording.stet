@@ -1,10 +1,33 @@
-// What the program says to the person who uses it.
+// The editor's questions and refusals, and how it describes a sheet. The list of keys is in
+// keys.stet, and the command line's errors are in main.stet.
+import ./app { Mistake, Question }
 import ./lane { Refusal, max_cycle_depth }
-import ./sheet { Anchored, LayerRefusal, RippleRefusal, Sheet }
+import ./sheet { Anchored, LayerRefusal, RippleRefusal, Sheet, max_length }
 import ./spacing { NoRoom }
 import ./tally { Tally }
 
+pub const longest_shot = "{max_length.with_commas()} frames (an hour)"
+
+pub const length_refusal =
+  "The length has to be a whole number of frames, from 1 to {max_length.with_commas()} (an hour)."
+
 fn frames(count: Int) -> Text { count.with_noun("frame", "frames") }
+
+pub table prompt(question: Question) -> Str {
+  :drawing     => "Drawing:"
+  :layer_name  => "Layer's name:"
+  :shot_length => "Frames in the shot:"
+  :send        => "Send to frame:"
+  :send_all    => "Send on all layers to frame:"
+}
+
+pub table mistake(made: Mistake) -> Text {
+  :no_mark         => "Press v on the first frame of the cycle, and then c on its last."
+  :nothing_to_undo => "There's nothing to undo."
+  :nothing_to_redo => "There's nothing to redo."
+  :bad_length      => length_refusal
+  :bad_frame       => "Refused: type a frame's number, or +4 or -4 from where the hold starts."
+}
 
 // Give the layer if it may not be the cursor's.
 pub fn refusal(reason: Refusal, layer: Str? = none) -> Text {
@@ -34,7 +57,7 @@ pub table layer_refusal(reason: LayerRefusal) -> Text {
 pub fn ripple_refusal(reason: RippleRefusal) -> Text {
   match reason {
     :length(:too_short) => "Refused: a shot needs a frame."
-    :length(:too_long) => "Refused: a shot can't be longer than 86,400 frames (an hour)."
+    :length(:too_long) => "Refused: a shot can't be longer than {longest_shot}."
     :on_layer(layer, cause) => refusal(cause, layer)
   }
 }
