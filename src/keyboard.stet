@@ -14,6 +14,24 @@ const paste_end = "\x1b[201~"
 const ends_after_bracket = ascii_set("ABCDEFGHIOPQRSZabcd")
 const ends_after_o = ascii_set("ABCDEFHIMPQRSXabcdjklmnopqrstuvwxy")
 
+// How long to wait for the rest of a terminal's own key, and of a reply.
+const key_wait = 50ms
+const reply_wait = 1s  // as in term_ui
+
+type ReplyStart = likely | possible | ruled_out
+
+// Whether what has followed an Esc begins as a reply does. It takes two bytes to tell. The keys of
+// a possible reply are held back, but only a likely one is given the longer wait.
+fn reply_start(run: [u8]) -> ReplyStart {
+  match run {
+    [']' | 'P', '0'..='9', ..] | ['P', '>' | '!', '|', ..] | ['_', 'G', ..] => :likely
+
+    // Someone could well type these, as `]l` goes to the next hold and the next layer.
+    [']', 'l' | 'L', ..] | ['P', '>' | '!', ..] => :possible
+    else => :ruled_out
+  }
+}
+
 type Origin = terminal | typed | undecided
 
 // `run` is what has followed an Esc, and was undecided before its last byte.
@@ -31,13 +49,12 @@ fn origin_of(run: [u8]) -> Origin {
     // A report of the mouse has three more bytes.
     ['[', 'M', .., last] if last >= ' ' => if run.size == 5 { :terminal } else { :undecided }
 
-    // A reply's text starts in one of these ways, and ends with Esc `\` or a bell.
-    [']', '0'..='9' | 'l' | 'L'] | ['P', '0'..='9' | '>' | '!'] | ['_', 'G'] => :undecided
-    [']' | 'P' | '_', _] => :typed
-    [']' | 'P' | '_', .., '\x1b', '\\'] => :terminal
+    // Anything else has to be a reply, whose text ends with Esc `\`, or after `]` with a bell.
+    _ if reply_start(run) is :ruled_out => :typed
+    [.., '\x1b', '\\'] => :terminal
     [.., '\x1b', _] => :typed
     [']', .., '\x07'] => :terminal
-    [']' | 'P' | '_', .., '\x1b' | ' '..='~' | 0x80..=0xff] => :undecided
+    [.., '\x1b' | ' '..='~' | 0x80..=0xff] => :undecided
     else => :typed
   }
 }
@@ -71,12 +88,12 @@ fn Input.add(edit self, bytes: [u8], now: MonotonicTime) {
       if @was_esc_typed { @pass_on(paste_start) } else { @pass_on([byte]) }
       @is_pasting = true
     } else {
-      @sort(byte)
+      @hold_or_pass_on(byte)
     }
   }
 }
 
-fn Input.sort(edit self, byte: u8) {
+fn Input.hold_or_pass_on(edit self, byte: u8) {
   if @held.is_empty() and byte != esc { return @pass_on([byte]) }
   @held.push(byte)
   while not @held.is_empty() {
@@ -111,14 +128,13 @@ fn Input.take_ready(edit self, max_bytes: Size) -> List<u8> {
   taken
 }
 
-// How long to wait for the rest of what's held. As in term_ui, that's a second once it looks like a
-// reply. There's always some wait, since the rest may have arrived during a slow change.
+// How long to wait for the rest of what's held. There's always some wait, since the rest may have
+// arrived during a slow change.
 fn Input.patience(self, now: MonotonicTime) -> Duration {
-  match @held {
-    [] => forever
-    [_, ']' | 'P', '0'..='9', ..] | [_, 'P', _, '|', ..] | [_, '_', 'G', ..] =>
-      max(@last_arrival + 1s - now, 50ms)
-    else => 50ms
+  if @held.is_empty() { return forever }
+  match reply_start(@held[1..]) {
+    :likely => max(@last_arrival + reply_wait - now, key_wait)
+    :possible | :ruled_out => key_wait
   }
 }
 

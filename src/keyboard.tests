@@ -78,6 +78,29 @@ test "keys that can't begin a reply don't wait for its end" {
   expect holds_after("\x1b]x") == "A1 1-2, A2 3-4, A3 5-6, A4 7-47"
 }
 
+fn wait_after_esc(run: Str) -> Duration {
+  var input = Input.new()
+  now = Clock.monotonic()
+  input.add("\x1b{run}", now)
+  input.patience(now)
+}
+
+test wait_after_esc {
+  ""     => 50ms
+  "["    => 50ms
+  "]"    => 50ms
+  "]l"   => 50ms
+  "]L12" => 50ms
+  "P>"   => 50ms
+  "P!x"  => 50ms
+  "]1"   => 1s
+  "P1$r" => 1s
+  "P>|"  => 1s
+  "P!|0" => 1s
+  "_G"   => 1s
+  "]x"   => forever  // Nothing is held.
+}
+
 test "a paste is text and never commands, however it's split" {
   expect holds_after("\r\x1b[200~D2\x1b[201~\r") == "A1 1-2, A2 3-4, A3 5-6, D2 7-48"
 
