@@ -2,7 +2,7 @@
 //
 // It stores only its holds. The frames between them are its blanks, so a blank can appear, grow or
 // vanish without being an item of its own.
-part lane_cycles, lane_outcomes, lane_promises, lane_timing
+part lane_cycles, lane_promises, lane_proofs, lane_timing
 
 import json { Json }
 
@@ -60,19 +60,6 @@ pub type Lane { pub readonly length: Frames, pub readonly holds: List<Hold> }
 
 pub Lane is Json
 
-pub spec fn keeps_pins(was: Lane, now: Lane) -> Bool {
-  every hold in was.holds {
-    if hold.is_pinned { now.has_pin_of(hold) }
-  }
-}
-
-// Whether this hold's pose is pinned here, to the frame on which the hold starts.
-pub spec fn Lane.has_pin_of(self, hold: Hold) -> Bool {
-  any kept in @holds {
-    kept.is_pinned and kept.start == hold.start and kept.content.pose() == hold.content.pose()
-  }
-}
-
 // Why a move wasn't made. A case that has a hold names the one that's in the way.
 pub type Refusal =
   | pinned(Hold)
@@ -123,15 +110,6 @@ pub fn Lane.find_holds(self, from: Frames, to: Frames) -> (Size, Size)? {
 
 // Returns which frame of its pass a cycle is on, in a frame of the lane that holds it.
 pub fn Hold.frame_in(self, pass: Lane, frame: Int) -> Int { (frame - @start) % pass.length + 1 }
-
-// What a frame shows, by the plainest reading of the holds. It shares no code with `drawing_at`.
-pub spec fn Lane.shown_at(self, frame: Int) -> Text? {
-  hold = @holds[try @holds.find_where(hold => hold.covers(frame))]
-  match hold.content {
-    :drawing(name) => name
-    :cycle(pass) => pass.shown_at((frame - hold.start) % pass.length + 1)
-  }
-}
 
 pub fn Lane.drawing_at(self, frame: Int) -> Str? {
   claim result == @shown_at(frame)
@@ -289,16 +267,6 @@ pub fn Lane.apply(edit self, move: Move) {
 }
 
 fn Lane.hold_under(self, frame: Frames) -> Size { @find_hold(frame) else fail Refusal.no_hold }
-
-// Whether a drawing is in this lane, or in one of its cycles.
-pub spec fn Lane.has_drawing(self, name: Text) -> Bool {
-  any hold in @holds {
-    match hold.content {
-      :drawing(held) => held == name
-      :cycle(pass) => pass.has_drawing(name)
-    }
-  }
-}
 
 pub fn Lane.add_drawings(self, edit names: Set<Text>) {
   claim every name: Text {

@@ -67,13 +67,3 @@ pub fn Lane.unnest(edit self, index: Size) {
   holds[0].is_pinned = cycle.is_pinned
   @holds = @holds[..index] + holds + @holds[index + 1..]
 }
-
-// Whether `placed` has the holds of a pass that begins on the frame `start`. Each lasts as long,
-// unless it runs on after the pass has ended.
-spec fn is_placed(pass: Lane, start: Int, placed: [Hold]) -> Bool {
-  placed.size == pass.holds.size and every i, hold in pass.holds {
-    placed[i].content == hold.content
-      and placed[i].start == hold.start + start - 1
-      and min(placed[i].end(), start + pass.length) == hold.end() + start - 1
-  }
-}

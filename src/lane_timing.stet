@@ -25,20 +25,6 @@ fn Lane.has_fixed_end(self, index: Size) -> Bool {
   @holds[index].end() == @length + 1 or (@touches_next(index) and @holds[index + 1].is_pinned)
 }
 
-// The same drawings in the same order, with every pinned pose on its frame.
-pub spec fn is_retiming(was: [Hold], now: [Hold]) -> Bool {
-  now.size == was.size and every i in 0..was.size {
-    now[i].content == was[i].content
-      and now[i].is_pinned == was[i].is_pinned
-      and (not was[i].is_pinned or now[i].start == was[i].start)
-  }
-}
-
-// Each hold comes up on the frame that it did, whether or not it's pinned.
-pub spec fn keeps_starts(was: [Hold], now: [Hold]) -> Bool {
-  now.size == was.size and every i in 0..was.size { now[i].start == was[i].start }
-}
-
 // Moves the holds from `first` to `last` along the lane. The holds that touch them stretch or
 // shrink. If their end can't move, the last of them does that itself.
 pub fn Lane.shift(edit self, first: Size, last: Size, by: Nudge) {
@@ -129,26 +115,6 @@ pub fn Lane.set_length(edit self, length: Frames) {
   @length = length
 }
 
-// No pinned pose comes after this frame, and the hold on it would still have the frames it needs.
-pub spec fn Lane.can_ripple(self, frame: Int, by: Nudge) -> Bool {
-  every hold in @holds {
-    not (hold.is_pinned and hold.start > frame)
-      and if hold.covers(frame) { hold.frames + by >= hold.content.fewest_frames() }
-  }
-}
-
-// Only the hold on this frame changes its length, and only those after it move.
-pub spec fn is_rippled(was: Lane, now: Lane, frame: Int, by: Nudge) -> Bool {
-  now.length == was.length + by
-    and now.holds.size == was.holds.size
-    and every i, hold in was.holds {
-      now.holds[i].start == hold.start + (if hold.start > frame { by } else { 0 })
-        and now.holds[i].frames == hold.frames + (if hold.covers(frame) { by } else { 0 })
-        and now.holds[i].content == hold.content
-        and now.holds[i].is_pinned == hold.is_pinned
-    }
-}
-
 // Makes the hold or the blank on this frame a frame longer or shorter, and the lane with it.
 // Whatever follows moves with its end.
 pub fn Lane.rippled(self, frame: Frames, by: Nudge) -> Lane {
@@ -168,36 +134,6 @@ pub fn Lane.rippled(self, frame: Frames, by: Nudge) -> Lane {
   })
 
   Lane { length, holds }
-}
-
-// Whether a hold starts on this frame or ends before it, or the lane does.
-pub spec fn Lane.has_cut(self, frame: Int) -> Bool {
-  frame == 1
-    or frame == @length + 1
-    or any hold in @holds { hold.start == frame or hold.end() == frame }
-}
-
-// With the cut on each frame f at `places[f]`, each drawing has a frame and each cycle a whole
-// pass.
-pub spec fn Lane.fits_in(self, places: [Int]) -> Bool {
-  places.size == @length + 2
-    and places[1] == 1
-    and places[@length + 1] == @length + 1
-    and every hold in @holds {
-      places[hold.end()] - places[hold.start] >= hold.content.fewest_frames()
-    }
-}
-
-pub spec fn is_respaced(was: Lane, now: Lane, places: [Int]) -> Bool {
-  places.size == was.length + 2
-    and now.length == was.length
-    and now.holds.size == was.holds.size
-    and every i, hold in was.holds {
-      now.holds[i].start == places[hold.start]
-        and now.holds[i].end() == places[hold.end()]
-        and now.holds[i].content == hold.content
-        and now.holds[i].is_pinned == hold.is_pinned
-    }
 }
 
 // Moves whatever starts or ends on each frame f to `places[f]`.
