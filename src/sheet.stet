@@ -1,5 +1,7 @@
 // An exposure sheet: the layers of one shot, each with its lane.
-part sheet_ripple, sheet_ripple_promises, sheet_send, sheet_send_promises, sheet_send_proofs
+part sheet_promises, sheet_proofs
+part sheet_ripple, sheet_ripple_promises, sheet_ripple_proofs
+part sheet_send, sheet_send_promises, sheet_send_proofs
 
 import json { Json }
 import ./lane { Frames, Hold, Lane, Move, Name, is_outcome, is_retiming, keeps_pins, keeps_starts }
@@ -146,11 +148,6 @@ pub fn Sheet.restack(edit self, index: Size, by: lane.Nudge) {
   if index + by < 0 { fail LayerRefusal.already_in_front }
   if index + by >= @layers.size { fail LayerRefusal.already_at_back }
   @layers.swap(index, index + by)
-}
-
-// The drawings that are up in a frame, from front to back.
-pub spec fn Sheet.shown_at(self, frame: Int) -> List<Text> {
-  @layers.filter_map(layer => layer.lane.shown_at(frame))
 }
 
 pub fn Sheet.picture_at(self, frame: Int) -> List<Text> {

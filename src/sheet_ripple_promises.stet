@@ -50,14 +50,6 @@ pub proof fn adding_keeps_pictures(was: Sheet, now: Sheet, added: Frames) {
   }
 }
 
-proof fn shows_added_frame_twice(was: Sheet, now: Sheet, added: Int, frame: Int) {
-  require is_rippled(was, now, added, 1) and not was.has_cycle()
-  claim now.shown_at(frame) == was.shown_at(if frame > added { frame - 1 } else { frame })
-
-  source = if frame > added { frame - 1 } else { frame }
-  stacks_alike(was.layers, now.layers, source, frame)
-}
-
 // A frame that was added can be taken out again, and that gives back exactly the same sheet.
 pub proof fn taking_out_undoes_adding(was: Sheet, longer: Sheet, now: Sheet, frame: Int) {
   require was.can_ripple(frame, 1) and is_rippled(was, longer, frame, 1)

@@ -110,15 +110,3 @@ pub proof fn sending_all_keeps_pictures(was: Sheet, now: Sheet, send: Send) {
     places_keep_pictures(was, now, send, places)
   }
 }
-
-spec fn Sheet.has_cycle(self) -> Bool {
-  any layer in @layers {
-    any hold in layer.lane.holds { hold.content is :cycle(_) }
-  }
-}
-
-spec fn has_pictures_of(shot: Sheet, other: Sheet) -> Bool {
-  every frame in 1..=other.length {
-    any own in 1..=shot.length { shot.shown_at(own) == other.shown_at(frame) }
-  }
-}

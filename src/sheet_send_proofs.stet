@@ -137,20 +137,6 @@ proof fn shows_same_picture(was: Sheet, now: Sheet, places: [Int], frame: Int, m
   stacks_alike(was.layers, now.layers, frame, moved)
 }
 
-proof fn stacks_alike(was: [Layer], now: [Layer], frame: Int, moved: Int) {
-  require now.size == was.size
-  require every index, layer in was {
-    now[index].lane.shown_at(moved) == layer.lane.shown_at(frame)
-  }
-
-  claim now.filter_map(layer => layer.lane.shown_at(moved))
-    == was.filter_map(layer => layer.lane.shown_at(frame))
-
-  if was.size > 0 {
-    stacks_alike(was[..was.size - 1], now[..now.size - 1], frame, moved)
-  }
-}
-
 proof fn places_keep_pictures(was: Sheet, now: Sheet, send: Send, places: [Int]) {
   require was.is_spacing(places, send) and is_moved_to(was, now, send.scope, places)
   require send.scope is :all_layers and not was.has_cycle()
