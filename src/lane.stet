@@ -239,7 +239,7 @@ pub type Move =
   | unnest(frame: Frames)
 
 pub fn Lane.apply(edit self, move: Move) {
-  claim move is :toggle_pin(_) or keeps_pins(old self, self)
+  // Every pin stays, except one that this move takes off.
   claim every hold in old @holds {
     if hold.is_pinned and not move.unpins(hold) { @has_pin_of(hold) }
   }

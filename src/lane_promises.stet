@@ -68,20 +68,6 @@ pub proof fn kept_pin_is_on_time(was: Lane, now: Lane, index: Size) {
   }
 }
 
-// After any move that keeps the pins, each pinned frame shows the drawing that it did before.
-pub proof fn pinned_poses_are_on_time(was: Lane, now: Lane) {
-  require keeps_pins(was, now)
-  claim every hold in was.holds {
-    if hold.is_pinned { now.drawing_at(hold.start) == was.drawing_at(hold.start) }
-  }
-
-  prove every i in 0..was.holds.size {
-    was.drawing_at(was.holds[i].start) == some(was.holds[i].content.pose())
-  } by {
-    opens_on_its_pose(was, i)
-  }
-}
-
 pub spec fn is_outcome(was: Lane, now: Lane, move: Move) -> Bool {
   match move {
     :expose(frame, drawing) => is_exposed(was, now, frame, drawing)

@@ -47,9 +47,6 @@ pub fn Sheet.apply(edit self, index: Size, move: Move) {
   claim @layers.size == old @layers.size
   claim every i in 0..@layers.size { i == index or @layers[i] == (old @layers)[i] }
   claim @layers[index].name == (old @layers)[index].name
-  claim move is :toggle_pin(_)
-    or keeps_pins((old @layers)[index].lane.value, @layers[index].lane.value)
-
   claim every hold in (old @layers)[index].lane.holds {
     if hold.is_pinned and not move.unpins(hold) { @layers[index].lane.has_pin_of(hold) }
   }

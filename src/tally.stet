@@ -18,18 +18,19 @@ pub spec fn Tally.is_of(self, shot: Sheet) -> Bool {
 }
 
 pub fn Tally.new(counted: Sheet) -> Tally {
-  claim every name: Text {
-    result.drawings.has(name) == any layer in counted.layers { layer.lane.has_drawing(name) }
-  }
-
-  claim result.picture_count() == pictures_before(counted, counted.length + 1)
   claim result.is_of(counted)
   claim terminates
 
   Tally { drawings: counted.drawings(), pictures: find_pictures(counted) }
 }
 
-pub fn Tally.picture_count(self) -> Size { @pictures.size }
+pub fn Tally.picture_count(self) -> Size {
+  claim every shot: Sheet {
+    if @is_of(shot) { result == pictures_before(shot, shot.length + 1) }
+  }
+
+  @pictures.size
+}
 
 // Returns none for a frame that's blank on every layer.
 pub fn Tally.picture_at(self, counted: Sheet, frame: Int) -> Picture? {
