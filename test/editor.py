@@ -36,6 +36,9 @@ class Editor(contextlib.AbstractContextManager):
     def __exit__(self, *_):
         self.process.kill()
         self.process.wait()
+        os.close(self.terminal)
+        if self.keyboard:
+            self.close_terminal()
 
     def type(self, keys):
         os.write(self.keyboard, keys.encode())
