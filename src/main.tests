@@ -182,6 +182,31 @@ test "P saves, quits and prints the sheet" {
   expect Stdout.out.ends_with("Layer 1: a 2 = 2\n\nDrawings: a\n")
 }
 
+test "the first shot in README.md runs as shown" {
+  printed = """
+    8 frames · 4 drawings · 4 pictures
+
+    Frame   Layer 1  Picture
+        1   A1       1 new
+        2   │        1
+        3   │        1
+        4   A2       2 new
+        5   │        2
+        6   A3       3 new
+        7 ◆ A4       4 new
+        8   │        4
+
+    Frames held, from the front layer to the back
+    Layer 1: A1 3, A2 2, A3 1, ◆A4 2 = 8
+
+    Drawings: A1, A2, A3, A4
+    """
+
+  Stdin.after(2s, "[[t4\rP")
+  expect run_typing("L8\rnjjnjjnjjnpJ") == 0 and Stdout.out.ends_with("{printed}\n")
+  expect Stdout.out.contains("Refused: A4 is pinned to frame 7.")
+}
+
 test "--print needs no terminal, but does need the file" {
   run_as_written()
   Terminal.attached = false

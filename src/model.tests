@@ -1,5 +1,5 @@
 // Compares the sheet with a slow model, which has a slot for every frame and is written from the
-// rules in SPEC.md and NOTES.md. It calls none of the real code.
+// rules in SPEC.md, README.md and NOTES.md. It calls none of the real code.
 import ./lane { Move, Nudge }
 import ./sheet { Sheet }
 import ./tally { Tally }

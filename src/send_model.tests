@@ -1,5 +1,5 @@
-// Sends a pose in the frame-by-frame model, by the words of NOTES.md. It calls none of the real
-// code, and finds out whether there's room by trying every spacing.
+// Sends a pose in the frame-by-frame model, by the words of README.md and NOTES.md. It calls none
+// of the real code, and finds out whether there's room by trying every spacing.
 import ./model { Slots }
 
 pub data Send { layer: Size, is_on_all: Bool, cursor: Int, mark: Int?, frame: Int }
